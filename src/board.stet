@@ -1,0 +1,143 @@
+// A position in a level, and how a move changes it.
+import ./body { Body }
+import ./pieces { Hand, Tool }
+import ./room { Cell, Direction, Room }
+
+// What the player can slide: the living hand, or a tool by its position in `tools`.
+pub type Piece = hand | tool(Size)
+
+pub data Move { piece: Piece, direction: Direction }
+
+pub type Board {
+  pub readonly room: Frozen<Room>,
+  pub readonly hands: List<Hand>,
+  pub readonly tools: List<Tool>,
+  pub readonly body: Body,
+  pub readonly has_rung: Bool = false,
+}
+  // The body knows of just the hands that are on the board, so one of those is alive.
+  claim @hands.size == @body.memories.size
+
+  // No piece is ever inside a barrier that should stop it.
+  claim every hand in @hands {
+    every cell: Cell {
+      if is_under(hand, cell) { @room.tile(cell) is :floor }
+    }
+  }
+  claim every tool in @tools { @room.tile(tool.cell) is :floor | :grille }
+
+  // No two pieces ever share a cell.
+  claim every a, hand in @hands {
+    every b, other in @hands { a == b or are_apart(hand, other) }
+  }
+  claim every a, tool in @tools {
+    every b, other in @tools { a == b or tool.cell != other.cell }
+  }
+  claim every hand in @hands {
+    every tool in @tools { not is_under(hand, tool.cell) }
+  }
+
+spec fn is_under(hand: Hand, cell: Cell) -> Bool {
+  0 <= cell.x - hand.corner.x < 5 and 0 <= cell.y - hand.corner.y < 3
+}
+
+spec fn are_apart(a: Hand, b: Hand) -> Bool {
+  a.corner.x + 5 <= b.corner.x
+    or b.corner.x + 5 <= a.corner.x
+    or a.corner.y + 3 <= b.corner.y
+    or b.corner.y + 3 <= a.corner.y
+}
+
+// Returns none if a piece is on top of a barrier or another piece.
+pub fn Board.new(
+  take room: Room,
+  take hands: List<Hand>,
+  take tools: List<Tool>,
+  take body: Body,
+) -> Board? {
+  require hands.size == body.memories.size
+
+  for at, hand in hands {
+    if not hand_fits(room, hands, tools, at, hand) { return none }
+  }
+
+  for at, tool in tools {
+    if not tool_fits(room, hands, tools, at, tool.cell) { return none }
+  }
+
+  Board { room: Frozen.of(room), hands, tools, body }
+}
+
+// Returns whether the hand at position `at` has room to lie as `placed` does.
+fn hand_fits(room: Room, hands: [Hand], tools: [Tool], at: Size, placed: Hand) -> Bool {
+  for other_at, other in hands {
+    if other_at != at and other.overlaps(placed) { return false }
+  }
+
+  not tools.any(tool => placed.covers(tool.cell))
+    and not placed.covers_any(cell => not room.tile(cell).admits_hands)
+}
+
+// Returns whether the tool at position `at` has room to lie on `cell`.
+fn tool_fits(room: Room, hands: [Hand], tools: [Tool], at: Size, cell: Cell) -> Bool {
+  for other_at, other in tools {
+    if other_at != at and other.cell == cell { return false }
+  }
+
+  room.tile(cell).admits_tools and not hands.any(hand => hand.covers(cell))
+}
+
+pub fn Board.living_hand(self) -> Hand { @hands[@body.living] }
+
+// Slides a piece until something stops it.
+pub fn Board.slide(edit self, move: Move) {
+  while @step(move) {}
+}
+
+// Moves a piece by one cell if it can, and returns whether its slide goes on.
+pub fn Board.step(edit self, move: Move) -> Bool {
+  // A limp hand never moves.
+  claim @hands.size == (old @hands).size
+  claim every at, hand in @hands {
+    if at != (old @body).living or move.piece is not :hand { hand == (old @hands)[at] }
+  }
+
+  // Only the living hand rings the bell, by sliding into it, and then nothing more happens.
+  claim if @has_rung and not old @has_rung {
+    move.piece is :hand and any cell: Cell {
+      @room.tile(cell) is :bell
+        and is_under(
+          Hand { ..@living_hand(), corner: @living_hand().corner.next(move.direction) },
+          cell,
+        )
+    }
+  }
+
+  claim if old @has_rung { self == old self }
+
+  if @has_rung { return false }
+  match move.piece {
+    :hand => @step_hand(move.direction)
+    :tool(at) => @step_tool(at, move.direction)
+  }
+}
+
+fn Board.step_hand(edit self, direction: Direction) -> Bool {
+  at = @body.living
+  moved = Hand { ..@hands[at], corner: @hands[at].corner.next(direction) }
+  if moved.covers_any(cell => @room.tile(cell) is :bell) {
+    @has_rung = true
+    return false
+  }
+
+  if not hand_fits(@room.value, @hands, @tools, at, moved) { return false }
+  @hands[at] = moved
+  true
+}
+
+fn Board.step_tool(edit self, at: Size, direction: Direction) -> Bool {
+  cell = @tools[at].cell.next(direction)
+  if not tool_fits(@room.value, @hands, @tools, at, cell) { return false }
+  @tools[at].cell = cell
+  true
+}
