@@ -1,5 +1,5 @@
 // A position in a level, and how a move changes it.
-import ./body { Body }
+import ./body { Body, Contact, Touch }
 import ./pieces { Hand, Tool }
 import ./room { Cell, Direction, Room }
 
@@ -94,7 +94,8 @@ pub fn Board.slide(edit self, move: Move) {
   while @step(move) {}
 }
 
-// Moves a piece by one cell if it can, and returns whether its slide goes on.
+// Moves a piece by one cell if it can, and returns whether its slide goes on. Ownership can move
+// at any step, and not just at the end of a slide.
 pub fn Board.step(edit self, move: Move) -> Bool {
   // A limp hand never moves.
   claim @hands.size == (old @hands).size
@@ -115,11 +116,43 @@ pub fn Board.step(edit self, move: Move) -> Bool {
 
   claim if old @has_rung { self == old self }
 
+  // A hand that goes limp stops where it is.
+  claim if result and move.piece is :hand { @body.living == (old @body).living }
+
+  // Nothing is felt unless something moves.
+  claim if @hands == old @hands and @tools == old @tools { @body == old @body }
+
   if @has_rung { return false }
-  match move.piece {
+  has_moved = match move.piece {
     :hand => @step_hand(move.direction)
     :tool(at) => @step_tool(at, move.direction)
   }
+
+  if not has_moved { return false }
+  mover = @body.living
+  @body.feel(@contacts_made_by(move.piece))
+  move.piece is :tool(_) or @body.is_alive(mover)
+}
+
+// Returns the touches that `moved` has made by arriving where it is. A tool that was already
+// resting on a spot isn't felt again. A hand that meets several tools feels them thumb first.
+fn Board.contacts_made_by(self, moved: Piece) -> List<Contact> {
+  var contacts = List<Contact>()
+  for hand_at, hand in @hands {
+    if moved is :hand and not @body.is_alive(hand_at) { continue }
+    for finger in 1..=5 {
+      spot = hand.spot(finger)
+      tool_at = @tools.find_where(tool => tool.cell == spot) else continue
+      if moved is :hand or moved == :tool(tool_at) {
+        contacts.push(Contact {
+          hand: hand_at,
+          touch: Touch { kind: @tools[tool_at].kind, finger },
+        })
+      }
+    }
+  }
+
+  contacts
 }
 
 fn Board.step_hand(edit self, direction: Direction) -> Bool {

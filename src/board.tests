@@ -53,3 +53,68 @@ test "nothing moves once the bell has rung" {
   won = slid(corridor("!"), :hand, [:right])
   expect slid(won, each(:hand, :tool(0)), [:left]) == won
 }
+
+fn felt(board: Board) -> List<Text> {
+  board.body.memories.map(memory => memory.map(touch => touch.code()).join(" "))
+}
+
+fn board_of(rows: [Str], memories: [Str]) -> Board { plan.read(rows.join("\n"), memories) }
+
+test "a tool that slides past the fingertips strokes each in turn" {
+  board = board_of(["F......", ".12345.", ".aaaaa.", ".aaaaa."], [""])
+  expect felt(slid(board, :tool(0), [:right])) == ["F3 F4 F5"]
+  expect felt(slid(board, :tool(0), [:right, :left])) == ["F3 F2 F1"]
+}
+
+test "a hand that faces down is touched from below, and a mirrored one in the other order" {
+  board = board_of([".aaaaa.", ".aaaaa.", ".54321.", "B......"], [""])
+  expect felt(slid(board, :tool(0), [:right])) == ["B3 B2 B1"]
+}
+
+test "a tool that runs into a finger taps it once, and pressing on does nothing" {
+  board = board_of([".I...", ".....", "12345", "aaaaa", "aaaaa"], [""])
+  expect felt(slid(board, :tool(0), [:down, :down])) == ["I2"]
+  expect felt(slid(board, :tool(0), [:down, :up, :down])) == ["I2 I2"]
+}
+
+test "the sides and the wrist feel nothing" {
+  board = board_of(["12345B", "aaaaa.", "aaaaa.", "......"], [""])
+  expect felt(slid(board, :tool(0), [:down, :left, :up])) == [""]
+}
+
+test "a hand that meets two tools at once feels them thumb first" {
+  board = board_of(["B..F.", ".....", "54321", "aaaaa", "aaaaa"], [""])
+  expect felt(slid(board, :hand, [:up])) == ["F2 B5"]
+}
+
+test "a tool at rest isn't felt again when something else moves" {
+  board = board_of(["B.....F", "12345..", "aaaaa..", "aaaaa.."], [""])
+  expect felt(slid(board, :tool(1), [:down])) == [""]
+}
+
+test "a tool slides on after it has moved ownership" {
+  board = board_of(["B............", ".12345.12345.", ".aaaaa.bbbbb.", ".aaaaa.bbbbb."], ["", ""])
+  after = slid(board, :tool(0), [:right])
+  expect after.body.living == 1 and felt(after) == ["", "B3 B4 B5"] and after.tools[0].cell.x == 12
+}
+
+test "a hand that goes limp in the middle of a slide stops there, and its heir stays put" {
+  rows = [".....B..........", "12345......12345", "aaaaa......bbbbb", "aaaaa......bbbbb"]
+  after = slid(board_of(rows, ["", "B5 B4 B3"]), :hand, [:right])
+  expect after.body.living == 1 and after.hands.map(hand => hand.corner.x) == [3, 11]
+}
+
+test "one tool between two hands touches both in the same instant" {
+  rows = [
+    "......bbbbb",
+    "......bbbbb",
+    "......12345",
+    ".....B.....",
+    "12345.12345",
+    "aaaaa.ccccc",
+    "aaaaa.ccccc",
+  ]
+
+  after = slid(board_of(rows, ["B1 B2 B3", "", ""]), :tool(0), [:right])
+  expect after.body.living == 0 and felt(after) == ["B1 B2 B3", "B3 B4 B5", "B3 B4 B5"]
+}

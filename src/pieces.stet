@@ -1,5 +1,5 @@
 // The shapes of the things that slide.
-import ./body { Kind }
+import ./body { Finger, Kind }
 import ./room { Cell }
 
 // A hand has a column for each finger.
@@ -21,6 +21,21 @@ pub fn Hand.covers(self, cell: Cell) -> Bool {
 pub fn Hand.overlaps(self, other: Hand) -> Bool {
   (@corner.x - other.corner.x).abs() < hand_width
     and (@corner.y - other.corner.y).abs() < hand_height
+}
+
+// Returns the cell just beyond a fingertip, where a tool touches that finger.
+pub fn Hand.spot(self, finger: Finger) -> Cell {
+  column = match @thumb {
+    :left => finger - 1
+    :right => hand_width - finger
+  }
+
+  row = match @facing {
+    :up => -1
+    :down => hand_height
+  }
+
+  Cell { x: @corner.x + column, y: @corner.y + row }
 }
 
 // Returns whether `test` is true of any cell that the hand covers.
