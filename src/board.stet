@@ -21,10 +21,10 @@ pub type Board {
   // No piece is ever inside a barrier that should stop it.
   claim every hand in @hands {
     every cell: Cell {
-      if is_under(hand, cell) { @room.tile(cell) is :floor }
+      if is_under(hand, cell) { @room.tile(cell) is :floor | :plate | :gate }
     }
   }
-  claim every tool in @tools { @room.tile(tool.cell) is :floor | :grille }
+  claim every tool in @tools { @room.tile(tool.cell) is not :wall | :bell }
 
   // No two pieces ever share a cell.
   claim every a, hand in @hands {
@@ -46,6 +46,18 @@ spec fn are_apart(a: Hand, b: Hand) -> Bool {
     or b.corner.x + 5 <= a.corner.x
     or a.corner.y + 3 <= b.corner.y
     or b.corner.y + 3 <= a.corner.y
+}
+
+spec fn is_in_gateway(board: Board) -> Bool {
+  (any tool in board.tools { board.room.tile(tool.cell) is :gate }) or any hand in board.hands {
+    any cell: Cell { is_under(hand, cell) and board.room.tile(cell) is :gate }
+  }
+}
+
+spec fn is_plate_pressed(board: Board) -> Bool {
+  any hand in board.hands {
+    any cell: Cell { is_under(hand, cell) and board.room.tile(cell) is :plate }
+  }
 }
 
 // Returns none if a piece is on top of a barrier or another piece.
@@ -89,6 +101,14 @@ fn tool_fits(room: Room, hands: [Hand], tools: [Tool], at: Size, cell: Cell) -> 
 
 pub fn Board.living_hand(self) -> Hand { @hands[@body.living] }
 
+// The gates are open while any hand lies on a plate, and they don't close on a piece in a gateway.
+pub fn Board.gates_are_open(self) -> Bool {
+  claim if result { is_plate_pressed(self) or is_in_gateway(self) }
+
+  @hands.any(hand => hand.covers_any(cell => @room.tile(cell) is :plate | :gate))
+    or @tools.any(tool => @room.tile(tool.cell) is :gate)
+}
+
 // Slides a piece until something stops it.
 pub fn Board.slide(edit self, move: Move) {
   while @step(move) {}
@@ -115,6 +135,9 @@ pub fn Board.step(edit self, move: Move) -> Bool {
   }
 
   claim if old @has_rung { self == old self }
+
+  // Nothing enters a gateway unless a hand was on a plate, or a piece was in a gateway already.
+  claim if is_in_gateway(self) { is_in_gateway(old self) or is_plate_pressed(old self) }
 
   // A hand that goes limp stops where it is.
   claim if result and move.piece is :hand { @body.living == (old @body).living }
@@ -164,6 +187,7 @@ fn Board.step_hand(edit self, direction: Direction) -> Bool {
   }
 
   if not hand_fits(@room.value, @hands, @tools, at, moved) { return false }
+  if moved.covers_any(cell => @room.tile(cell) is :gate) and not @gates_are_open() { return false }
   @hands[at] = moved
   true
 }
@@ -171,6 +195,7 @@ fn Board.step_hand(edit self, direction: Direction) -> Bool {
 fn Board.step_tool(edit self, at: Size, direction: Direction) -> Bool {
   cell = @tools[at].cell.next(direction)
   if not tool_fits(@room.value, @hands, @tools, at, cell) { return false }
+  if @room.tile(cell) is :gate and not @gates_are_open() { return false }
   @tools[at].cell = cell
   true
 }

@@ -19,6 +19,8 @@ test hand_stops_at {
   "." => 8
   "#" => 5
   ":" => 5
+  "=" => 5
+  "o" => 8
   "I" => 5
   "!" => 5
 }
@@ -33,6 +35,8 @@ test brush_stops_at {
   "." => 12
   "#" => 9
   ":" => 12
+  "=" => 9
+  "o" => 12
   "I" => 9
   "!" => 9
 }
@@ -117,4 +121,22 @@ test "one tool between two hands touches both in the same instant" {
 
   after = slid(board_of(rows, ["B1 B2 B3", "", ""]), :tool(0), [:right])
   expect after.body.living == 0 and felt(after) == ["B1 B2 B3", "B3 B4 B5", "B3 B4 B5"]
+}
+
+test "a gate is open while a hand lies on a plate, and a tool is too light" {
+  board = board_of(["B.=...oF", "12345...", "aaaaa...", "aaaaa..o"], [""])
+  expect slid(board, :tool(0), [:right]).tools[0].cell.x == 1
+
+  pressed = slid(board, :hand, [:right])
+  expect slid(pressed, :tool(0), [:right]).tools[0].cell.x == 6
+  expect not slid(pressed, :hand, [:left]).gates_are_open()
+
+  tool_on_plate = slid(board, :tool(1), [:down])
+  expect not tool_on_plate.gates_are_open()
+}
+
+test "a gate doesn't close on a hand that's passing through" {
+  board = board_of(["12345.=.......", "aaaaao=.......", "aaaaa.=......."], [""])
+  after = slid(board, :hand, [:right])
+  expect after.living_hand().corner.x == 9 and not after.gates_are_open()
 }

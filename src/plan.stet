@@ -1,6 +1,7 @@
 // Reads a board from a plan, which has one character for each cell:
 //
-//     .  floor     #  wall     :  grille     !  bell     B F I  a brush, a feather, an ice cube
+//     .  floor     #  wall     :  grille     =  gate     o  plate     !  bell
+//     B  brush     F  feather  I  ice cube
 //
 // A hand is two rows of `aaaaa`, with its fingers above or below them, as `12345` or `54321`. Hand
 // `a` starts out alive, and the others are `b`, `c` and so on.
@@ -42,6 +43,8 @@ fn tile_for(symbol: u8) -> Tile? {
     '#' => :wall
     ':' => :grille
     '!' => :bell
+    'o' => :plate
+    '=' => :gate
     '.' | 'B' | 'F' | 'I' | 'a'..='d' | '1'..='5' => :floor
     else => none
   }

@@ -18,6 +18,8 @@ pub table Tile | admits_hands: Bool | admits_tools: Bool {
   floor        | true               | true
   wall         | false              | false
   grille       | false              | true
+  plate        | true               | true
+  gate         | true               | true  // while it's open
   bell         | false              | false
 }
 
