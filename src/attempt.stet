@@ -1,0 +1,92 @@
+// One try at a level: the piece that's picked up, the slide under way, and the moves to undo.
+import ./board { Board, Move, Piece }
+import ./body { Kind }
+import ./room { Direction }
+
+// A move, and the board as it was before it.
+pub data Turn { before: Board, move: Move }
+
+pub type Attempt {
+  pub readonly board: Board,
+  pub readonly turns: List<Turn> = [],
+  pub readonly selected: Piece = :tool(0),
+  // The last turn's slide is played one cell at a time, so that the player can watch it.
+  pub readonly sliding: Move? = none,
+  // Whether anything was felt at the last step.
+  pub readonly has_just_felt: Bool = false,
+}
+
+pub fn Attempt.new(take board: Board) -> Attempt {
+  require not board.tools.is_empty()
+
+  Attempt { board }
+}
+
+pub fn Attempt.select_hand(edit self) { @selected = :hand }
+
+// Goes through the tools in order, and then to the hand.
+pub fn Attempt.select_next(edit self) {
+  at = @first_tool_after_selected()
+  @selected = if at < @board.tools.size { :tool(at) } else { :hand }
+}
+
+// Picks the next tool of this kind, if the level has one.
+pub fn Attempt.select_kind(edit self, kind: Kind) {
+  for offset in 0..@board.tools.size {
+    at = (@first_tool_after_selected() + offset) % @board.tools.size
+    if @board.tools[at].kind == kind {
+      @selected = :tool(at)
+      return
+    }
+  }
+}
+
+fn Attempt.first_tool_after_selected(self) -> Size {
+  if @selected is :tool(at) { at + 1 } else { 0 }
+}
+
+// Starts the selected piece sliding. Pushing it against something isn't a move.
+pub fn Attempt.push(edit self, direction: Direction) {
+  require @sliding is none
+
+  // Whenever the board changes, the one before it is kept for undo.
+  claim if @board == old @board {
+    @turns == old @turns and @sliding is none
+  } else {
+    @turns == old @turns + [Turn { before: old @board, move: Move { piece: @selected, direction } }]
+  }
+
+  turn = Turn { before: @board, move: Move { piece: @selected, direction } }
+  @sliding = turn.move
+  @advance()
+  if @board == turn.before { @sliding = none } else { @turns.push(turn) }
+}
+
+// Plays one more cell of the slide, if there is one.
+pub fn Attempt.advance(edit self) {
+  claim @turns == old @turns
+  claim if old @sliding is none { @board == old @board }
+
+  move = @sliding else return
+  body_before = @board.body
+  if not @board.step(move) { @sliding = none }
+  @has_just_felt = @board.body != body_before
+}
+
+pub fn Attempt.finish_slide(edit self) {
+  claim @sliding is none and @turns == old @turns
+
+  while @sliding is not none { @advance() }
+}
+
+pub fn Attempt.undo(edit self) {
+  // The board is back as it was before the last move, touches and all.
+  claim if (old @turns).last() is some(turn) {
+    @board == turn.before and @turns + [turn] == old @turns and @sliding is none
+  } else {
+    self == old self
+  }
+
+  turn = @turns.pop() else return
+  self = Attempt { board: turn.before, turns: @turns, selected: turn.move.piece }
+}

@@ -1,0 +1,57 @@
+import ./levels
+import ./plan
+
+fn first_level() -> Attempt { Attempt.new(levels.all[0].start()) }
+
+test "a slide is played a cell at a time, and counts as one move" {
+  var attempt = first_level()
+  attempt.push(:right)
+  expect attempt.board.tools[0].cell.x == 2 and not attempt.has_just_felt
+  attempt.advance()
+  attempt.advance()
+  expect attempt.board.tools[0].cell.x == 4 and attempt.has_just_felt
+  attempt.finish_slide()
+  expect attempt.board.tools[0].cell.x == 21 and attempt.turns.size == 1
+}
+
+test "pushing against a wall isn't a move" {
+  var attempt = first_level()
+  attempt.push(:left)
+  expect attempt == first_level()
+}
+
+test "pieces are picked in turn, or by kind" {
+  var attempt = Attempt.new(plan.read("12345BFB\naaaaa...\naaaaa...", [""]))
+  for expected in [Piece.tool(1), :tool(2), :hand, :tool(0)] {
+    attempt.select_next()
+    expect attempt.selected == expected
+  }
+
+  for (kind, at) in [(Kind.brush, 2), (:brush, 0), (:feather, 1), (:feather, 1), (:ice, 1)] {
+    attempt.select_kind(kind)
+    expect attempt.selected == :tool(at)
+  }
+}
+
+test "undo gives the old hand back its life and its touches" {
+  var attempt = first_level()
+  attempt.push(:right)
+  attempt.finish_slide()
+  attempt.select_hand()
+  expect attempt.board.body.living == 1
+  attempt.undo()
+  expect attempt == first_level()
+}
+
+test "any moves can be undone, back to the start" (level: u8, pushes: List<(Bool, Direction)>) {
+  start = levels.all[level % levels.all.size].start()
+  var attempt = Attempt.new(start)
+  for (changes_piece, direction) in pushes {
+    attempt.finish_slide()
+    if changes_piece { attempt.select_next() }
+    attempt.push(direction)
+  }
+
+  while not attempt.turns.is_empty() { attempt.undo() }
+  expect attempt.board == start and attempt.sliding is none
+}
