@@ -1,0 +1,47 @@
+// What each key does.
+import extra/term_ui as ui
+import extra/tui { Key }
+import ./app { App }
+import ./body { Kind }
+import ./room { Direction }
+
+type Command = slide(Direction) | next_piece | hold_hand | hold_tool(Kind) | undo | restart | quit
+
+table command_for(key: Key) -> Command? {
+  :up or :char('w')        => :slide(:up)
+  :down or :char('s')      => :slide(:down)
+  :left or :char('a')      => :slide(:left)
+  :right or :char('d')     => :slide(:right)
+  :tab or :char(' ')       => :next_piece
+  :char('h')               => :hold_hand
+  :char('b')               => :hold_tool(:brush)
+  :char('f')               => :hold_tool(:feather)
+  :char('i')               => :hold_tool(:ice)
+  :char('u') or :backspace => :undo
+  :char('r')               => :restart
+  :char('q')               => :quit
+  else                     => none
+}
+
+pub fn handle(edit app: App) {
+  ui.intercept_keys(event => {
+    :key(key, :plain) = event else return false
+    command = command_for(if key is :char(letter) { :char(letter.lower_ascii()) } else { key })
+    obey(edit app, command else return false)
+    true
+  })
+}
+
+fn obey(edit app: App, command: Command) {
+  // A quick player never waits for a slide, and gets the same result as one who watches it.
+  app.attempt.finish_slide()
+  match command {
+    :slide(direction) => app.attempt.push(direction)
+    :next_piece => app.attempt.select_next()
+    :hold_hand => app.attempt.select_hand()
+    :hold_tool(kind) => app.attempt.select_kind(kind)
+    :undo => app.attempt.undo()
+    :restart => app.restart()
+    :quit => ui.quit()
+  }
+}
