@@ -155,4 +155,118 @@ pub const all: List<Level> = [
     memories: ["", ""],
     solution: "Hv H> 0< 0> Hv H<",
   },
+  Level {
+    title: "Combination",
+    lesson: "Brush, feather, brush. Only your last three touches count, so it doesn't "
+      + "matter what you bump into on the way.",
+    plan: """
+      #######################
+      #.............#.......#
+      #.............#.12345.#
+      #.............#.bbbbb.#
+      #.............#.bbbbb.#
+      #12345...F....#.......#
+      #aaaaa........#.......#
+      #aaaaa.B......#...!...#
+      #######################
+      """,
+    memories: ["", "B4 F2 B3"],
+    solution: "0^ 0< H^ 1^ 0> H> Hv",
+  },
+  Level {
+    title: "Letting go",
+    lesson: "There's nothing to stop your hand on that plate. But a hand that goes limp in "
+      + "the middle of a slide drops right where it is.",
+    plan: """
+      ###########################
+      #...............#.........#
+      #...............#..12345..#
+      #...............#..bbbbb..#
+      #.#.F...........#..bbbbb..#
+      #...............#.........#
+      #12345..........###=====###
+      #aaaaa..o.......#.........#
+      #aaaaa..........#....!....#
+      ###########################
+      """,
+    memories: ["", "F1 F2 F3"],
+    solution: "0v 0> H^ 0< Hv H> H< Hv",
+  },
+  Level {
+    title: "Relay",
+    lesson: "The brush can't reach Ada, and Max won't come without it. Go by way of Leo.",
+    plan: """
+      ###########################
+      #.......#.........#.......#
+      #.......#.........#.12345.#
+      #.......:.........#.ccccc.#
+      #.12345.#.F54321.B#.ccccc.#
+      #.aaaaa.#..bbbbb..#.......#
+      #.aaaaa.#..bbbbb..#.......#
+      #.......#.........#...!...#
+      ###########################
+      """,
+    memories: ["", "", "F2 F1 B5"],
+    solution: "0^ 0> 0v 0< 0> H^ 1< Hv H< Hv",
+  },
+  Level {
+    title: "There and back",
+    lesson: "The bell is on your side, and the plate isn't. A hand that has gone limp can "
+      + "be yours again.",
+    plan: """
+      #######################
+      #..........#......#...#
+      #..........:..........#
+      #..12345...#...54321..#
+      #..aaaaa...#...bbbbb..#
+      #..aaaaa...#...bbbbb..#
+      #..........:..........#
+      #=====######...I......#
+      #..........#..........#
+      #..!.......#.........o#
+      #######################
+      """,
+    memories: ["", ""],
+    solution: "H< 0< 0^ 0> 0v 0< 0> Hv H> 0< Hv",
+  },
+  Level {
+    title: "Wrong hand",
+    lesson: "Leo is eager to be yours, but it's Max who lies by the bell.",
+    plan: """
+      ###########################
+      #.........#.........bbbbb.#
+      #.........:.........bbbbb.#
+      #......#..#.........54321.#
+      #.........:.#.............#
+      #..12345..##..............#
+      #..aaaaa..#..12345........#
+      #..aaaaa..#.Fccccc........#
+      ###########..ccccc........#
+      #############!#############
+      """,
+    memories: ["", "F3 F2 F1", ""],
+    solution: "0^ 0> 0v 0< 0^ 0< 0v 0< 0> 0< 0> Hv",
+  },
+  Level {
+    title: "Many hands",
+    lesson: "One to start from, one to hold the gate, one to learn what Zoe remembers, and "
+      + "Zoe to ring the bell.",
+    plan: """
+      ###########################
+      #............#............#
+      #............:............#
+      #.12345......#......54321.#
+      #.aaaaa......#......bbbbb.#
+      #.aaaaa......#......bbbbb.#
+      ##############::::::::::::#
+      #....#.......#............#
+      #....=.ddddd.#I...........#
+      #.!..=.ddddd.#..12345..B..#
+      #....=.54321.#..ccccc.....#
+      #....#.......#..ccccc....o#
+      ###########################
+      """,
+    memories: ["", "", "", "I5 B1 B2"],
+    solution: "1> 1^ 0> 0^ 0< 0> H> 0< H> H^ 1< H<",
+  },
 ]
