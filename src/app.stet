@@ -2,12 +2,37 @@
 import ./attempt { Attempt }
 import ./levels { Level }
 
-pub type App { pub readonly level_index: Size, pub attempt: Attempt }
+// Each level has an attempt of its own, which waits while the player looks at other levels.
+pub type App { attempts: List<Attempt>, pub readonly level_index: Size }
+
+pub type Standing = unsolved | solved | solved_in_par
 
 pub fn App.new(level_index: Size) -> App {
-  App { level_index, attempt: Attempt.new(levels.all[level_index].start()) }
+  require level_index < levels.all.size
+
+  App { attempts: levels.all.map(level => Attempt.new(level.start())), level_index }
 }
 
 pub fn App.level(self) -> read Level { levels.all[@level_index] }
 
-pub fn App.restart(edit self) { @attempt = Attempt.new(@level().start()) }
+pub fn App.attempt(self) -> edit Attempt { @attempts[@level_index] }
+
+pub fn App.restart(edit self) { @attempts[@level_index] = Attempt.new(@level().start()) }
+
+// The levels form a ring, so the first comes after the last.
+pub fn App.move_by_levels(edit self, count: Int) {
+  @level_index = (@level_index + count).floor_mod(levels.all.size)
+}
+
+// Goes on from a level that's won to the next that isn't, if there is one.
+pub fn App.carry_on(edit self) {
+  if @is_finished() { return }
+  while @attempt().board.has_rung { @move_by_levels(1) }
+}
+
+pub fn App.is_finished(self) -> Bool { @attempts.all(each_attempt => each_attempt.board.has_rung) }
+
+pub fn App.standing(self, index: Size) -> Standing {
+  if not @attempts[index].board.has_rung { return :unsolved }
+  if @attempts[index].turns.size <= levels.all[index].par() { :solved_in_par } else { :solved }
+}

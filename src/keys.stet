@@ -5,7 +5,16 @@ import ./app { App }
 import ./body { Kind }
 import ./room { Direction }
 
-type Command = slide(Direction) | next_piece | hold_hand | hold_tool(Kind) | undo | restart | quit
+type Command =
+  | slide(Direction)
+  | next_piece
+  | hold_hand
+  | hold_tool(Kind)
+  | undo
+  | restart
+  | change_level(Int)
+  | carry_on
+  | quit
 
 table command_for(key: Key) -> Command? {
   :up or :char('w')        => :slide(:up)
@@ -19,6 +28,9 @@ table command_for(key: Key) -> Command? {
   :char('i')               => :hold_tool(:ice)
   :char('u') or :backspace => :undo
   :char('r')               => :restart
+  :char('n')               => :change_level(1)
+  :char('p')               => :change_level(-1)
+  :enter                   => :carry_on
   :char('q')               => :quit
   else                     => none
 }
@@ -34,14 +46,16 @@ pub fn handle(edit app: App) {
 
 fn obey(edit app: App, command: Command) {
   // A quick player never waits for a slide, and gets the same result as one who watches it.
-  app.attempt.finish_slide()
+  app.attempt().finish_slide()
   match command {
-    :slide(direction) => app.attempt.push(direction)
-    :next_piece => app.attempt.select_next()
-    :hold_hand => app.attempt.select_hand()
-    :hold_tool(kind) => app.attempt.select_kind(kind)
-    :undo => app.attempt.undo()
+    :slide(direction) => app.attempt().push(direction)
+    :next_piece => app.attempt().select_next()
+    :hold_hand => app.attempt().select_hand()
+    :hold_tool(kind) => app.attempt().select_kind(kind)
+    :undo => app.attempt().undo()
     :restart => app.restart()
+    :change_level(count) => app.move_by_levels(count)
+    :carry_on => app.carry_on()
     :quit => ui.quit()
   }
 }

@@ -22,6 +22,8 @@ pub fn Level.winning_moves(self) -> List<Move> {
   @solution.words().map(word => parse_move(word) else panic("{word} isn't a move"))
 }
 
+pub fn Level.par(self) -> Size { @winning_moves().size }
+
 fn parse_move(word: Str) -> Move? {
   [who, arrow] = word.bytes else return none
   piece: Piece = if who == 'H' { :hand } else { :tool(try who.to_digit(10)) }

@@ -40,7 +40,7 @@ fn fewest_moves(start: Board) -> Int? {
 test "no level can be won in fewer moves than its solution" {
   set_time_limit(120s)
   level = all[each(0..all.size)]
-  expect fewest_moves(level.start()) == level.winning_moves().size
+  expect fewest_moves(level.start()) == level.par()
 }
 
 // Returns the places that the first hand could get to if it could stop anywhere, and pass through

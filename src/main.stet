@@ -7,10 +7,17 @@ import screen_io { ScreenIo }
 import terminal
 import extra/term_ui as ui
 import ./app { App }
+import ./levels
 import ./view
 
 // A puzzle about passing ownership from one hand to another.
-data Options is cli.Cli {}
+data Options {
+  level: LevelNumber = 1,  // start at this level
+}
+
+Options is cli.Cli { level as "-l --level" }
+
+type LevelNumber = Int where 1 <= it <= levels.all.size, "there's no such level"
 
 // How long the program has to finish after a signal such as SIGTERM.
 const time_to_stop = 5s
@@ -30,8 +37,8 @@ fn run_on_screen(edit app: App) -> ui.Ending {
 }
 
 fn main() -> u8 {
-  _ = cli.read<Options>("whose-hand") catch e { return cli.report(e) }
-  var app = App.new(0)
+  options = cli.read<Options>("whose-hand") catch e { return cli.report(e) }
+  var app = App.new(options.level - 1)
   ending = run_on_screen(edit app) catch e {
     return io.report(1, "whose-hand: can't use the terminal: {e}")
   }

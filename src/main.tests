@@ -36,3 +36,15 @@ test "it says so if there's no terminal" {
   Terminal.attached = false
   expect main() == 1 and Log.lines.any(line => line.contains("can't use the terminal"))
 }
+
+test "--level chooses where to start" {
+  run_as_written()
+  Env.arguments = ["--level", "12"]
+  Stdin.after(1s, "q")
+  expect main() == 0 and Stdout.out.contains("12. Many hands")
+}
+
+test "a level that doesn't exist is refused" {
+  Env.arguments = ["--level", each("0", "13", "x")]
+  expect main() == 2
+}

@@ -1,7 +1,7 @@
 // What the screen shows.
 import extra/term_ui as ui
 import extra/tui { Run, Style }
-import ./app { App }
+import ./app { App, Standing }
 import ./attempt { Attempt }
 import ./body { Body, touches_to_match }
 import ./keys
@@ -26,8 +26,10 @@ pub fn show(edit app: App) {
   keys.handle(edit app)
 
   // The timer is named after its pace, so that a new pace takes effect at once.
-  pace = if app.attempt.has_just_felt { touch_time } else { step_time }
-  if app.attempt.sliding is not none and ui.every("slide {pace}", pace) { app.attempt.advance() }
+  pace = if app.attempt().has_just_felt { touch_time } else { step_time }
+  if app.attempt().sliding is not none and ui.every("slide {pace}", pace) {
+    app.attempt().advance()
+  }
 
   ui.spacer()
   ui.row(height: :fixed(screen_rows), () => {
@@ -42,17 +44,17 @@ pub fn show(edit app: App) {
 fn game_screen(app: App) {
   header(app)
   ui.row(height: :fixed(board_rows), gap: 1, () => {
-    ui.canvas(width: :fixed(board_columns), (edit frame) => draw_board(edit frame, app.attempt))
+    ui.canvas(width: :fixed(board_columns), (edit frame) => draw_board(edit frame, app.attempt()))
     ui.column(width: :fill, () => {
-      touches_panel(app.attempt.board.body)
-      legend(app.attempt)
+      touches_panel(app.attempt().board.body)
+      legend(app.attempt())
     })
   })
 
   ui.styled_text([status(app)], wraps: false)
   ui.column(height: :fill, padding: (0, 1), () => ui.text(app.level().lesson))
   key_line([("←↑↓→", "slide"), ("Tab", "next piece"), ("H B F I", "pick a piece")])
-  key_line([("U", "undo"), ("R", "restart"), ("Q", "quit")])
+  key_line([("U", "undo"), ("R", "restart"), ("N P", "next, previous level"), ("Q", "quit")])
 }
 
 fn header(app: App) {
@@ -60,8 +62,20 @@ fn header(app: App) {
     ui.label("Whose Hand Is This   ", style: dim)
     ui.label("{app.level_index + 1}. {app.level().title}", style: bold)
     ui.spacer()
-    ui.label("Moves {app.attempt.turns.size}  Par {app.level().winning_moves().size}")
+    ui.styled_text(List.filled_by(levels.all.size, index => level_mark(app, index)), wraps: false)
+    ui.label("   Moves {app.attempt().turns.size}  Par {app.level().par()}")
   })
+}
+
+table standing_mark(standing: Standing) -> Str {
+  :unsolved      => "·"
+  :solved        => "+"
+  :solved_in_par => "*"
+}
+
+fn level_mark(app: App, index: Size) -> Run {
+  style = Style { color: :yellow, reverse: index == app.level_index }
+  Run { text: standing_mark(app.standing(index)), style }
 }
 
 fn draw_board(edit frame: tui.Frame, attempt: Attempt) {
@@ -132,13 +146,9 @@ fn legend_line(glyph: Run, meaning: Str, is_held: Bool) {
 }
 
 fn status(app: App) -> Run {
-  board = app.attempt.board
+  board = app.attempt().board
   if board.has_rung {
-    moves = app.attempt.turns.size.with_noun("move", "moves")
-    return Run {
-      text: "Ding! You rang the bell in {moves}.",
-      style: Style { ..bold, color: :yellow },
-    }
+    return Run { text: victory_news(app), style: Style { ..bold, color: :yellow } }
   }
 
   tied = board.body.matching_hands().map(hand => hand_names[hand])
@@ -147,7 +157,19 @@ fn status(app: App) -> Run {
     return Run { text, style: Style { ..bold, color: :red } }
   }
 
-  Run { text: handover_news(app.attempt), style: Style { ..bold, color: :green } }
+  Run { text: handover_news(app.attempt()), style: Style { ..bold, color: :green } }
+}
+
+fn victory_news(app: App) -> Text {
+  moves = app.attempt().turns.size.with_noun("move", "moves")
+  praise = if app.standing(app.level_index) is :solved_in_par { ", which is par" } else { "" }
+  next = if app.is_finished() {
+    "Every bell has rung. Give yourself a hand!"
+  } else {
+    "Press Enter to go on."
+  }
+
+  "Ding! {moves}{praise}. {next}"
 }
 
 fn handover_news(attempt: Attempt) -> Text {

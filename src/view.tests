@@ -1,4 +1,6 @@
 // A Session runs the view with no terminal.
+import ./levels { Level }
+import ./room { Direction }
 
 type Player { app: App, session: ui.Session }
 
@@ -24,7 +26,7 @@ fn Player.wait(edit self, time: Duration) -> Text {
 fn Player.press(edit self, typed: Str) -> Text {
   @session.send_keys(typed)
   _ = @look()
-  while @app.attempt.sliding is not none { _ = @wait(100ms) }
+  while @app.attempt().sliding is not none { _ = @wait(100ms) }
   @look()
 }
 
@@ -40,7 +42,7 @@ test "the first level is won as its lesson says" {
   stroked = player.press("\x1b[C")
   expect stroked.contains("Leo tingles, and is yours. Ada goes limp.")
   expect stroked.contains("Ada  -- -- --  ") and stroked.contains("Leo  B3 B4 B5  YOU")
-  expect player.press("h\x1b[B").contains("Ding! You rang the bell in 2 moves.")
+  expect player.press("h\x1b[B").contains("Ding! 2 moves, which is par. Press Enter to go on.")
 }
 
 test "touches appear one by one as a slide goes on" {
@@ -75,4 +77,43 @@ test "every level fits on the screen, with all of its lesson" {
   expect picture.text().lines().all(line => screen.contains(line))
   expect screen.words().list().join(" ").contains(levels.all[index].lesson)
   expect not screen.contains("…")
+}
+
+test "a level waits as it was left, and the levels form a ring" {
+  expect screen_after(1, "dn").contains("2. Mirror image")
+  expect screen_after(1, "p").contains("12. Many hands")
+  expect screen_after(1, each("dnp", "dpn")) == screen_after(1, "d")
+}
+
+test "Enter goes on only from a level that's won, and skips those that are done" {
+  expect screen_after(1, "\r") == screen_after(1, "")
+  expect screen_after(3, "dhdsppdhs\r").contains("2. Mirror image")
+  expect screen_after(3, "dhdspdafdhwd\r").contains("4. Cold snap")
+}
+
+test "a win in more than par gets a lesser mark" {
+  screen = screen_after(1, "dhws")
+  expect screen.contains("+···········   Moves 3  Par 2") and screen.contains("Ding! 3 moves. ")
+}
+
+table slide_key(direction: Direction) -> Str {
+  :up    => "w"
+  :down  => "s"
+  :left  => "a"
+  :right => "d"
+}
+
+fn winning_keys(level: Level) -> Text {
+  var typed = ""
+  for move in level.winning_moves() {
+    tabs = if move.piece is :tool(at) { at + 1 } else { 0 }
+    typed.add("h{"\t".repeat(tabs)}{slide_key(move.direction)}")
+  }
+
+  typed
+}
+
+test "the whole game can be played through" {
+  screen = screen_after(1, levels.all.map(level => winning_keys(level) + "\r").join(""))
+  expect screen.contains("************") and screen.contains("Give yourself a hand!")
 }
