@@ -3,7 +3,10 @@ import ./attempt { Attempt }
 import ./levels { Level }
 
 // Each level has an attempt of its own, which waits while the player looks at other levels.
-pub type App { attempts: List<Attempt>, pub readonly level_index: Size }
+pub type App { attempts: List<Attempt>, pub readonly level_index: Size, pub help: Help? = none }
+
+// What the player has asked to see. It stays until the next key.
+pub type Help = | clue
 
 pub type Standing = unsolved | solved | solved_in_par
 

@@ -1,7 +1,7 @@
 // What each key does.
 import extra/term_ui as ui
 import extra/tui { Key }
-import ./app { App }
+import ./app { App, Help }
 import ./body { Kind }
 import ./room { Direction }
 
@@ -14,6 +14,7 @@ type Command =
   | restart
   | change_level(Int)
   | carry_on
+  | ask(Help)
   | quit
 
 table command_for(key: Key) -> Command? {
@@ -31,6 +32,7 @@ table command_for(key: Key) -> Command? {
   :char('n')               => :change_level(1)
   :char('p')               => :change_level(-1)
   :enter                   => :carry_on
+  :char('c')               => :ask(:clue)
   :char('q')               => :quit
   else                     => none
 }
@@ -47,6 +49,7 @@ pub fn handle(edit app: App) {
 fn obey(edit app: App, command: Command) {
   // A quick player never waits for a slide, and gets the same result as one who watches it.
   app.attempt().finish_slide()
+  app.help = none
   match command {
     :slide(direction) => app.attempt().push(direction)
     :next_piece => app.attempt().select_next()
@@ -56,6 +59,7 @@ fn obey(edit app: App, command: Command) {
     :restart => app.restart()
     :change_level(count) => app.move_by_levels(count)
     :carry_on => app.carry_on()
+    :ask(help) => app.help = help
     :quit => ui.quit()
   }
 }

@@ -3,7 +3,9 @@ import extra/term_ui as ui
 import extra/tui { Run, Style }
 import ./app { App, Standing }
 import ./attempt { Attempt }
+import ./board { Board, Piece }
 import ./body { Body, touches_to_match }
+import ./clue
 import ./keys
 import ./levels
 import ./room { Tile }
@@ -54,7 +56,13 @@ fn game_screen(app: App) {
   ui.styled_text([status(app)], wraps: false)
   ui.column(height: :fill, padding: (0, 1), () => ui.text(app.level().lesson))
   key_line([("←↑↓→", "slide"), ("Tab", "next piece"), ("H B F I", "pick a piece")])
-  key_line([("U", "undo"), ("R", "restart"), ("N P", "next, previous level"), ("Q", "quit")])
+  key_line([
+    ("U", "undo"),
+    ("R", "restart"),
+    ("N P", "next, previous level"),
+    ("C", "clue"),
+    ("Q", "quit"),
+  ])
 }
 
 fn header(app: App) {
@@ -128,7 +136,7 @@ fn legend(attempt: Attempt) {
   legend_line(Run { text: "H ", style: bold }, "your hand", attempt.selected is :hand)
   for at, tool in attempt.board.tools {
     glyph = Run { text: scene.tool_glyph(tool.kind), style: scene.tool_style(tool.kind) }
-    legend_line(glyph, tool.kind.name, attempt.selected == :tool(at))
+    legend_line(glyph, piece_name(attempt.board, :tool(at)), attempt.selected == :tool(at))
   }
 
   ui.label("")
@@ -151,6 +159,10 @@ fn status(app: App) -> Run {
     return Run { text: victory_news(app), style: Style { ..bold, color: :yellow } }
   }
 
+  if app.help is some(:clue) {
+    return Run { text: clue_text(app), style: Style { ..bold, color: :cyan } }
+  }
+
   tied = board.body.matching_hands().map(hand => hand_names[hand])
   if tied.size > 1 {
     text = "{tied.join(" and ")} feel just what you do, so you can't tell which is yours."
@@ -170,6 +182,23 @@ fn victory_news(app: App) -> Text {
   }
 
   "Ding! {moves}{praise}. {next}"
+}
+
+fn clue_text(app: App) -> Text {
+  found = clue.find(app.level(), app.attempt())
+  if found.undos > 0 {
+    return "Clue: undo {found.undos.with_noun("move", "moves")} to get back on the way that I know."
+  }
+
+  "Clue: slide {piece_name(app.attempt().board, found.move.piece)} {found.move.direction.name}."
+}
+
+// Tools of one kind are numbered, in the legend as in a clue.
+fn piece_name(board: Board, piece: Piece) -> Text {
+  :tool(at) = piece else return "your hand"
+  kind = board.tools[at].kind
+  if board.tools.count(tool => tool.kind == kind) == 1 { return "the {kind.name}" }
+  "{kind.name} {board.tools[..=at].count(tool => tool.kind == kind)}"
 }
 
 fn handover_news(attempt: Attempt) -> Text {

@@ -117,3 +117,11 @@ test "the whole game can be played through" {
   screen = screen_after(1, levels.all.map(level => winning_keys(level) + "\r").join(""))
   expect screen.contains("************") and screen.contains("Give yourself a hand!")
 }
+
+test "a clue names the next move, or the way back, until the next key" {
+  expect screen_after(1, "c").contains("Clue: slide the brush right.")
+  expect screen_after(1, "dc").contains("Clue: slide your hand down.")
+  expect screen_after(2, "dac").contains("Clue: slide feather 2 right.")
+  expect screen_after(1, "sdc").contains("Clue: undo 2 moves")
+  expect not screen_after(1, each("cd", "dhsc")).contains("Clue:")
+}
