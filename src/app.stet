@@ -6,7 +6,7 @@ import ./levels { Level }
 pub type App { attempts: List<Attempt>, pub readonly level_index: Size, pub help: Help? = none }
 
 // What the player has asked to see. It stays until the next key.
-pub type Help = | clue
+pub type Help = clue | rules
 
 pub type Standing = unsolved | solved | solved_in_par
 

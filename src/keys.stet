@@ -15,9 +15,10 @@ type Command =
   | change_level(Int)
   | carry_on
   | ask(Help)
+  | dismiss
   | quit
 
-table command_for(key: Key) -> Command? {
+table command_for(key: Key) -> Command {
   :up or :char('w')        => :slide(:up)
   :down or :char('s')      => :slide(:down)
   :left or :char('a')      => :slide(:left)
@@ -33,15 +34,21 @@ table command_for(key: Key) -> Command? {
   :char('p')               => :change_level(-1)
   :enter                   => :carry_on
   :char('c')               => :ask(:clue)
+  :char('?')               => :ask(:rules)
   :char('q')               => :quit
-  else                     => none
+  else                     => :dismiss
 }
 
-pub fn handle(edit app: App) {
+// Only quitting works unless `can_play`, so that nobody makes moves that they can't see.
+pub fn handle(edit app: App, can_play: Bool) {
   ui.intercept_keys(event => {
     :key(key, :plain) = event else return false
-    command = command_for(if key is :char(letter) { :char(letter.lower_ascii()) } else { key })
-    obey(edit app, command else return false)
+    plain_key: Key = if key is :char(letter) { :char(letter.lower_ascii()) } else { key }
+    command = command_for(plain_key)
+
+    // The rules cover the board, so a key there just closes them.
+    is_board_in_view = can_play and app.help != :rules
+    obey(edit app, if is_board_in_view or command is :quit { command } else { :dismiss })
     true
   })
 }
@@ -60,6 +67,7 @@ fn obey(edit app: App, command: Command) {
     :change_level(count) => app.move_by_levels(count)
     :carry_on => app.carry_on()
     :ask(help) => app.help = help
+    :dismiss => {}
     :quit => ui.quit()
   }
 }

@@ -20,42 +20,77 @@ const board_rows = 15
 const step_time = 25ms
 const touch_time = 140ms
 
+const rules = """
+  Slide your living hand into the bell.
+
+  A piece slides until something stops it. When a
+  tool meets a number, that finger feels it: B1 is
+  a brush on the thumb, and I5 is ice on the pinkie.
+
+  When just one other hand has felt your last three
+  touches, in order, it becomes yours. The old hand
+  goes limp where it is, and forgets.
+
+  Only tools pass a grille. Gates are open while
+  any hand lies on a plate. Press a key to go back.
+  """
+
 const bold = Style { bold: true }
 const dim = Style { dim: true }
 
 // This runs again after every key or timer, so change the state only inside a handler.
 pub fn show(edit app: App) {
-  keys.handle(edit app)
-
   // The timer is named after its pace, so that a new pace takes effect at once.
   pace = if app.attempt().has_just_felt { touch_time } else { step_time }
   if app.attempt().sliding is not none and ui.every("slide {pace}", pace) {
     app.attempt().advance()
   }
 
+  ui.with_size((columns, rows) => {
+    has_room = columns >= screen_columns and rows >= screen_rows
+    keys.handle(edit app, has_room)
+    if has_room { centered(() => game_screen(app)) } else { cramped_screen(app) }
+  })
+}
+
+fn centered(content: fn()) {
   ui.spacer()
   ui.row(height: :fixed(screen_rows), () => {
     ui.spacer()
-    ui.column(width: :fixed(screen_columns), padding: (1, 0), () => game_screen(app))
+    ui.column(width: :fixed(screen_columns), padding: (1, 0), content)
     ui.spacer()
   })
 
   ui.spacer()
 }
 
+// The touches come first, so that they're the last thing to be cut off.
+fn cramped_screen(app: App) {
+  touch_lines(app.attempt().board.body)
+  ui.column(
+    height: :fill,
+    () => ui.text("Make the window {screen_columns} by {screen_rows} to play, or press Q to quit."),
+  )
+}
+
 fn game_screen(app: App) {
   header(app)
   ui.row(height: :fixed(board_rows), gap: 1, () => {
-    ui.canvas(width: :fixed(board_columns), (edit frame) => draw_board(edit frame, app.attempt()))
+    if app.help is some(:rules) {
+      ui.panel("Rules", width: :fixed(board_columns), padding: (1, 0), () => ui.text(rules))
+    } else {
+      ui.canvas(width: :fixed(board_columns), (edit frame) => draw_board(edit frame, app.attempt()))
+    }
+
     ui.column(width: :fill, () => {
-      touches_panel(app.attempt().board.body)
+      ui.panel("Last touches", height: :fit, () => touch_lines(app.attempt().board.body))
       legend(app.attempt())
     })
   })
 
   ui.styled_text([status(app)], wraps: false)
   ui.column(height: :fill, padding: (0, 1), () => ui.text(app.level().lesson))
-  key_line([("←↑↓→", "slide"), ("Tab", "next piece"), ("H B F I", "pick a piece")])
+  key_line([("←↑↓→", "slide"), ("Tab", "next piece"), ("H B F I", "pick a piece"), ("?", "rules")])
   key_line([
     ("U", "undo"),
     ("R", "restart"),
@@ -97,30 +132,25 @@ fn draw_board(edit frame: tui.Frame, attempt: Attempt) {
 }
 
 // The newest touches line up in the last column, so that hands can be compared at a glance.
-fn touches_panel(body: Body) {
-  ui.panel(
-    "Last touches",
-    height: :fit,
-    () => for hand, memory in body.memories {
-      var runs: List<Run> = [
-        Run { text: " {hand_names[hand]} ", style: Style { bold: body.is_alive(hand) } },
-      ]
-      runs.push(Run { text: " --".repeat(touches_to_match - memory.size), style: dim })
-      for touch in memory {
-        runs.append([
-          Run { text: " " },
-          Run { text: touch.code(), style: scene.tool_style(touch.kind) },
-        ])
-      }
+fn touch_lines(body: Body) {
+  for hand, memory in body.memories {
+    var runs: List<Run> = [
+      Run { text: " {hand_names[hand]} ", style: Style { bold: body.is_alive(hand) } },
+      Run { text: " --".repeat(touches_to_match - memory.size), style: dim },
+    ]
 
-      if body.is_alive(hand) { runs.push(Run { text: "  YOU", style: bold }) }
-      if body.matching_hands().has(hand) {
-        runs.push(Run { text: "  tie", style: Style { color: :red } })
-      }
+    for touch in memory {
+      runs.push(Run { text: " " })
+      runs.push(Run { text: touch.code(), style: scene.tool_style(touch.kind) })
+    }
 
-      ui.styled_text(runs, wraps: false)
-    },
-  )
+    if body.is_alive(hand) { runs.push(Run { text: "  YOU", style: bold }) }
+    if body.matching_hands().has(hand) {
+      runs.push(Run { text: "  tie", style: Style { color: :red } })
+    }
+
+    ui.styled_text(runs, wraps: false)
+  }
 }
 
 table tile_meaning(tile: Tile) -> Str? {

@@ -125,3 +125,55 @@ test "a clue names the next move, or the way back, until the next key" {
   expect screen_after(1, "sdc").contains("Clue: undo 2 moves")
   expect not screen_after(1, each("cd", "dhsc")).contains("Clue:")
 }
+
+test "a key closes the rules, and does nothing else" {
+  screen = screen_after(1, "?")
+  expect rules.lines().all(line => screen.contains(line))
+  expect screen_after(1, each("?d", "??", "?x")) == screen_after(1, "")
+}
+
+test "a window that's too small pauses the game, but Q still quits" {
+  var player = Player.new(1)
+  player.session.resize(each((79, 24), (80, 23)))
+  expect player.press("d").contains("Make the window 80 by 24")
+  player.session.resize((80, 24))
+  expect player.look() == screen_after(1, "")
+
+  player.session.resize((1, 1))
+  _ = player.press("q")
+  expect player.session.has_quit()
+}
+
+fn shows_every_touch(screen: Str, body: Body) -> Bool {
+  every hand, memory in body.memories {
+    slots = List<Text>.filled(3 - memory.size, "--") + memory.map(touch => touch.code())
+    screen.contains("{hand_names[hand]}  {slots.join(" ")}")
+  }
+}
+
+test "every hand's touches are in view at every moment of every solution" {
+  index = each(0..levels.all.size)
+  var player = Player.new(index + 1)
+  for key in winning_keys(levels.all[index]).chars {
+    player.session.send_keys("{key}")
+    loop {
+      expect shows_every_touch(player.wait(25ms), player.app.attempt().board.body)
+      if player.app.attempt().sliding is none { break }
+    }
+  }
+}
+
+test "every hand's touches are in view after any keys, in any window" (
+  index: u8,
+  choices: List<u8>,
+) {
+  choosable = "wasdwasd\t\thbfiurnp\rc?x".char_list()
+  sizes = [(80, 24), (80, 24), (80, 24), (200, 60), (79, 24), (40, 10), (20, 5)]
+  var player = Player.new(index % levels.all.size + 1)
+  for choice in choices {
+    player.session.resize(sizes[choice % sizes.size])
+    player.session.send_keys("{choosable[choice % choosable.size]}")
+    screen = player.wait(50ms)
+    expect shows_every_touch(screen, player.app.attempt().board.body)
+  }
+}
