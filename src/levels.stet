@@ -196,7 +196,7 @@ pub const all: List<Level> = [
   },
   Level {
     title: "Relay",
-    lesson: "The brush can't reach Ada, and Max won't come without it. Go by way of Leo.",
+    lesson: "Go to Max by way of Leo. One tool can stop another just where you want it.",
     plan: """
       ###########################
       #.......#.........#.......#

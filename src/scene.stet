@@ -4,7 +4,7 @@ import extra/tui { Color, Frame, Style }
 import ./board { Board, Move, Piece }
 import ./body { Kind }
 import ./pieces { Hand }
-import ./room { Cell, Direction, Tile }
+import ./room { Cell, Direction, Room, Tile }
 
 pub const hand_names: List<Text> = ["Ada", "Leo", "Max", "Zoe"]
 
@@ -12,6 +12,7 @@ const floor_color: Color = :numbered(234)
 const ink_color: Color = :numbered(16)
 const skin_color: Color = :numbered(216)
 const rubber_color: Color = :numbered(103)
+const bell_color: Color = :numbered(220)
 const gate_color: Color = :numbered(78)
 
 // A hand that faces up, with its thumb on the left.
@@ -45,7 +46,7 @@ pub fn tile_look(tile: Tile, gates_are_open: Bool) -> tui.Run {
     :grille => tui.Run { text: "┼┼", style: on_floor(:numbered(248)) }
     :plate => tui.Run { text: "()", style: on_floor(gate_color) }
     :gate => tui.Run { text: if gates_are_open { "::" } else { "╬╬" }, style: on_floor(gate_color) }
-    :bell => tui.Run { text: "▟▙", style: on_floor(:numbered(220)) }
+    :bell => tui.Run { text: "▟▙", style: on_floor(bell_color) }
   }
 }
 
@@ -55,9 +56,13 @@ pub fn picture(board: Board, held: Piece?) -> Frame {
   var frame = Frame.new((2 * rows[0].size, rows.size))
   gates_are_open = board.gates_are_open()
   for y, row in rows {
-    for x, tile in row { frame.put_row(2 * x, y, [tile_look(tile, gates_are_open)]) }
+    for x, tile in row {
+      look = tile_look(tile, gates_are_open)
+      frame.put(2 * x, y, look.text, look.style)
+    }
   }
 
+  if board.has_rung { draw_ringing(edit frame, board.room.value) }
   if held is some(:tool(at)) { draw_paths(edit frame, board, at) }
   for at in 0..board.hands.size { draw_spots(edit frame, board, at) }
   for at in 0..board.hands.size { draw_hand(edit frame, board, at, held == :hand) }
@@ -67,6 +72,20 @@ pub fn picture(board: Board, held: Piece?) -> Frame {
   }
 
   frame
+}
+
+// Scatters notes over the floor around the bell.
+fn draw_ringing(edit frame: Frame, room: Room) {
+  for y, row in room.rows {
+    x = row.find(:bell) else continue
+    for dy in -2..=2 {
+      for dx in -4..=4 {
+        if (dx + dy) % 2 == 0 and room.tile(Cell { x: x + dx, y: y + dy }) is :floor {
+          frame.put(2 * (x + dx), y + dy, if dy == 0 { "♫" } else { "♪" }, on_floor(bell_color))
+        }
+      }
+    }
+  }
 }
 
 // Dots the floor as far as a tool would slide in each direction.

@@ -31,3 +31,15 @@ test "a held tool shows how far it would slide" {
     "()          F~",
   ]
 }
+
+test "the floor has its own background, so the board looks the same on a light terminal" {
+  frame = picture(plan.read("12345.\naaaaa.\naaaaa.", [""]), none)
+  expect frame.runs().all(row => row.last()?.style.background == floor_color)
+}
+
+test "notes fly from a bell that has rung" {
+  var board = plan.read("12345...\naaaaa!..\naaaaa...", [""])
+  expect not picture(board, none).text().contains("♫")
+  board.slide(Move { piece: :hand, direction: :right })
+  expect picture(board, none).text().contains("▟▙  ♫")
+}

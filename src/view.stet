@@ -155,7 +155,7 @@ fn touch_lines(body: Body) {
 
 table tile_meaning(tile: Tile) -> Str? {
   :floor or :wall => none
-  :grille         => "lets tools by"
+  :grille         => "grille: no hands"
   :plate          => "plate"
   :gate           => "gate"
   :bell           => "bell"
