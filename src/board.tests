@@ -1,3 +1,5 @@
+import random
+import ./levels
 import ./plan
 
 fn slid(take board: Board, piece: Piece, directions: [Direction]) -> Board {
@@ -139,4 +141,68 @@ test "a gate doesn't close on a hand that's passing through" {
   board = board_of(["12345.=.......", "aaaaao=.......", "aaaaa.=......."], [""])
   after = slid(board, :hand, [:right])
   expect after.living_hand().corner.x == 9 and not after.gates_are_open()
+}
+
+// What follows is a plain model of touching, written from the rules, which calls none of the game's
+// code. It looks at what's against what before and after a step, and calls anything new a touch.
+
+// Returns (hand, finger, tool) for each tool that's at a fingertip.
+fn meetings(board: Board) -> List<(Int, Int, Int)> {
+  var found = List<(Int, Int, Int)>()
+  for hand_at, hand in board.hands {
+    fingers = if hand.thumb is :left { [1, 2, 3, 4, 5] } else { [5, 4, 3, 2, 1] }
+    for tool_at, tool in board.tools {
+      finger = fingers.get(tool.cell.x - hand.corner.x) else continue
+      if tool.cell.y - hand.corner.y == (if hand.facing is :up { -1 } else { 3 }) {
+        found.push((hand_at, finger, tool_at))
+      }
+    }
+  }
+
+  found.sorted()
+}
+
+type Model { felt: List<List<Touch>>, owner: Int = 0 }
+
+fn Model.watch(edit self, before: Board, after: Board) {
+  for (hand, finger, tool) in meetings(after) {
+    if meetings(before).has((hand, finger, tool)) { continue }
+    @felt[hand].push(Touch { kind: after.tools[tool].kind, finger })
+    if @felt[hand].size > 3 { _ = @felt[hand].remove(0) }
+  }
+
+  var alike = List<Int>()
+  for hand, touches in @felt {
+    if hand != @owner and touches.size == 3 and touches == @felt[@owner] { alike.push(hand) }
+  }
+
+  if alike.size == 1 {
+    @felt[@owner] = []
+    @owner = alike[0]
+  }
+}
+
+// Each run starts somewhere along a solution, since random moves alone seldom change hands.
+test "touches and ownership agree with the model at every step" (seed: u64) {
+  var rng = random.new(seed)
+  for level in levels.all {
+    var board = level.start(), moves = copy level.winning_moves()[..rng.below(level.par())]
+    var model = Model { felt: board.body.memories.map(memory => copy memory[..]) }
+    for _ in 0..40 {
+      choice = rng.below(board.tools.size + 1)
+      piece: Piece = if choice == 0 { :hand } else { :tool(choice - 1) }
+      moves.push(Move { piece, direction: Direction.all[rng.below(4)] })
+    }
+
+    for move in moves {
+      loop {
+        before = board
+        goes_on = board.step(move)
+        model.watch(before, board)
+        expect board.body.living == model.owner
+        expect every hand, memory in board.body.memories { memory == model.felt[hand] }
+        if not goes_on { break }
+      }
+    }
+  }
 }
