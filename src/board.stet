@@ -82,6 +82,10 @@ pub fn Board.new(
 
 // Returns whether the hand at position `at` has room to lie as `placed` does.
 fn hand_fits(room: Room, hands: [Hand], tools: [Tool], at: Size, placed: Hand) -> Bool {
+  claim if result {
+    every cell: Cell { if is_under(placed, cell) { room.tile(cell) is :floor | :plate | :gate } }
+  }
+
   for other_at, other in hands {
     if other_at != at and other.overlaps(placed) { return false }
   }
@@ -179,6 +183,8 @@ fn Board.contacts_made_by(self, moved: Piece) -> List<Contact> {
 }
 
 fn Board.step_hand(edit self, direction: Direction) -> Bool {
+  claim if is_in_gateway(self) { is_in_gateway(old self) or is_plate_pressed(old self) }
+
   at = @body.living
   moved = Hand { ..@hands[at], corner: @hands[at].corner.next(direction) }
   if moved.covers_any(cell => @room.tile(cell) is :bell) {
