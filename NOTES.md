@@ -16,3 +16,20 @@
 5. Nothing slides through a barrier that should stop it, or through another piece.
 6. Every level can be won, and none without changing hands.
 7. Undo puts everything back exactly as it was, so I'm never stuck.
+
+## Other rules
+- Hands with fewer than three touches never match.
+- Ownership is decided after each cell of a slide. A tool slides on after it has moved ownership.
+- All the touches of one cell's step land before ownership is decided. If one hand gets several,
+  they count from the thumb to the little finger.
+- A tie lasts until it's broken. If that leaves one match, ownership moves to it at once.
+- A tool that rests on a number is felt once, when it or the hand arrives. Only fingertips feel.
+- A hand takes up its whole block of 5 by 3 cells, and pushes nothing.
+- Tools are too light for plates. The gates all stay open while a piece is in any gateway.
+- A push that changes nothing isn't a move. After the bell, nothing slides, but undo still works.
+- A key that's pressed during a slide finishes the slide first, so speed never changes the result.
+- Each level keeps its position while another is played. Its mark shows that position, so undoing a
+  win or restarting takes the mark away. A restart can't be undone.
+- A clue follows one known solution. It may ask for undos from a position that could still be won.
+- On the rules page, Q quits and any other key only closes the page.
+- In a window under 80 by 24, only the touches are shown, and no move can be made.
