@@ -83,7 +83,9 @@ pub fn Board.new(
 // Returns whether the hand at position `at` has room to lie as `placed` does.
 fn hand_fits(room: Room, hands: [Hand], tools: [Tool], at: Size, placed: Hand) -> Bool {
   claim if result {
-    every cell: Cell { if is_under(placed, cell) { room.tile(cell) is :floor | :plate | :gate } }
+    every cell: Cell {
+      if is_under(placed, cell) { room.tile(cell) is :floor | :plate | :gate }
+    }
   }
 
   for other_at, other in hands {

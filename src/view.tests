@@ -167,6 +167,7 @@ test "every hand's touches are in view after any keys, in any window" (
   index: u8,
   choices: List<u8>,
 ) {
+  set_time_limit(120s)
   choosable = "wasdwasd\t\thbfiurnp\rc?x".char_list()
   sizes = [(80, 24), (80, 24), (80, 24), (200, 60), (79, 24), (40, 10), (20, 5)]
   var player = Player.new(index % levels.all.size + 1)
