@@ -109,7 +109,7 @@ pub fn Board.living_hand(self) -> Hand { @hands[@body.living] }
 
 // The gates are open while any hand lies on a plate, and they don't close on a piece in a gateway.
 pub fn Board.gates_are_open(self) -> Bool {
-  claim if result { is_plate_pressed(self) or is_in_gateway(self) }
+  claim result == (is_plate_pressed(self) or is_in_gateway(self))
 
   @hands.any(hand => hand.covers_any(cell => @room.tile(cell) is :plate | :gate))
     or @tools.any(tool => @room.tile(tool.cell) is :gate)

@@ -143,6 +143,18 @@ test "a gate doesn't close on a hand that's passing through" {
   expect after.living_hand().corner.x == 9 and not after.gates_are_open()
 }
 
+test "a tool that rests in a gateway holds every gate open, until it leaves" {
+  var board = board_of(["B.=#....", "F...=...", "12345...", "aaaaa...", "aaaaa..o"], [""])
+  board = slid(slid(board, :hand, [:right]), :tool(0), [:right])
+  board = slid(board, :hand, [:left])
+  expect board.tools[0].cell.x == 2 and board.gates_are_open()
+  expect slid(board, :tool(1), [:right]).tools[1].cell.x == 7
+
+  board = slid(board, :tool(0), [:left])
+  expect board.tools[0].cell.x == 0 and not board.gates_are_open()
+  expect slid(board, :tool(1), [:right]).tools[1].cell.x == 3
+}
+
 // What follows is a plain model of touching, written from the rules, which calls none of the game's
 // code. It looks at what's against what before and after a step, and calls anything new a touch.
 
