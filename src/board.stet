@@ -1,4 +1,6 @@
 // A position in a level, and how a move changes it.
+part board_rules
+
 import ./body { Body, Contact, Touch }
 import ./pieces { Hand, Tool }
 import ./room { Cell, Direction, Room }
@@ -37,29 +39,6 @@ pub type Board {
     every tool in @tools { not is_under(hand, tool.cell) }
   }
 
-spec fn is_under(hand: Hand, cell: Cell) -> Bool {
-  0 <= cell.x - hand.corner.x < 5 and 0 <= cell.y - hand.corner.y < 3
-}
-
-spec fn are_apart(a: Hand, b: Hand) -> Bool {
-  a.corner.x + 5 <= b.corner.x
-    or b.corner.x + 5 <= a.corner.x
-    or a.corner.y + 3 <= b.corner.y
-    or b.corner.y + 3 <= a.corner.y
-}
-
-spec fn is_in_gateway(board: Board) -> Bool {
-  (any tool in board.tools { board.room.tile(tool.cell) is :gate }) or any hand in board.hands {
-    any cell: Cell { is_under(hand, cell) and board.room.tile(cell) is :gate }
-  }
-}
-
-spec fn is_plate_pressed(board: Board) -> Bool {
-  any hand in board.hands {
-    any cell: Cell { is_under(hand, cell) and board.room.tile(cell) is :plate }
-  }
-}
-
 // Returns none if a piece is on top of a barrier or another piece.
 pub fn Board.new(
   take room: Room,
@@ -82,11 +61,7 @@ pub fn Board.new(
 
 // Returns whether the hand at position `at` has room to lie as `placed` does.
 fn hand_fits(room: Room, hands: [Hand], tools: [Tool], at: Size, placed: Hand) -> Bool {
-  claim if result {
-    every cell: Cell {
-      if is_under(placed, cell) { room.tile(cell) is :floor | :plate | :gate }
-    }
-  }
+  claim result == (is_on_hand_tiles(room, placed) and is_clear_of_pieces(hands, tools, at, placed))
 
   for other_at, other in hands {
     if other_at != at and other.overlaps(placed) { return false }
@@ -123,6 +98,23 @@ pub fn Board.slide(edit self, move: Move) {
 // Moves a piece by one cell if it can, and returns whether its slide goes on. Ownership can move
 // at any step, and not just at the end of a slide.
 pub fn Board.step(edit self, move: Move) -> Bool {
+  // Just the chosen piece moves, by one cell, the way it was pushed. It does so whenever the way is
+  // clear, and never otherwise.
+  claim if can_step(old self, move) {
+    has_stepped(old self, move, self)
+  } else {
+    is_still(old self, self)
+  }
+
+  claim @room == old @room
+
+  // The slide goes on until the piece is stopped, or is a hand that has gone limp.
+  claim result
+    == (can_step(old self, move) and (move.piece is :tool(_) or @body.living == (old @body).living))
+
+  // A living hand that's pushed into the bell always rings it.
+  claim @has_rung == (old @has_rung or strikes_bell(old self, move))
+
   // A limp hand never moves.
   claim @hands.size == (old @hands).size
   claim every at, hand in @hands {
@@ -185,6 +177,10 @@ fn Board.contacts_made_by(self, moved: Piece) -> List<Contact> {
 }
 
 fn Board.step_hand(edit self, direction: Direction) -> Bool {
+  spec move = Move { piece: :hand, direction }
+  claim result == can_hand_enter(old self, shifted((old @hands)[(old @body).living], direction))
+  claim if result { has_stepped(old self, move, self) } else { is_still(old self, self) }
+  claim @has_rung == (old @has_rung or strikes_bell(old self, move))
   claim if is_in_gateway(self) { is_in_gateway(old self) or is_plate_pressed(old self) }
 
   at = @body.living
@@ -201,6 +197,10 @@ fn Board.step_hand(edit self, direction: Direction) -> Bool {
 }
 
 fn Board.step_tool(edit self, at: Size, direction: Direction) -> Bool {
+  spec move = Move { piece: :tool(at), direction }
+  claim result == can_tool_enter(old self, at, (old @tools)[at].cell.next(direction))
+  claim if result { has_stepped(old self, move, self) } else { is_still(old self, self) }
+
   cell = @tools[at].cell.next(direction)
   if not tool_fits(@room.value, @hands, @tools, at, cell) { return false }
   if @room.tile(cell) is :gate and not @gates_are_open() { return false }

@@ -43,6 +43,13 @@ test brush_stops_at {
   "!" => 9
 }
 
+test "a tool can't get past a barrier from any side" {
+  x = each("#", "=", "!")
+  rows = [".......", "...{x}...", ".{x}.B.{x}.", "...{x}...", "12345..", "aaaaa..", "aaaaa.."]
+  (direction, stop) = each((Direction.up, 3), (:down, 3), (:left, 2), (:right, 4))
+  expect slid(board_of(rows, [""]), :tool(0), [direction]).tools[0].cell == Cell { x: stop, y: 2 }
+}
+
 test "a rubber hand stops a hand or a tool, and isn't pushed" {
   board = plan.read("12345..12345...B\naaaaa..bbbbb....\naaaaa..bbbbb....", ["", ""])
   after = slid(slid(board, :hand, [:right]), :tool(0), [:left])

@@ -11,6 +11,14 @@ pub table Direction | dx: Int | dy: Int {
 }
 
 pub fn Cell.next(self, direction: Direction) -> Cell {
+  // The board's rules use this too, so it's checked apart from the table.
+  claim match direction {
+    :up => result.x == @x and result.y == @y - 1
+    :down => result.x == @x and result.y == @y + 1
+    :left => result.x == @x - 1 and result.y == @y
+    :right => result.x == @x + 1 and result.y == @y
+  }
+
   Cell { x: @x + direction.dx, y: @y + direction.dy }
 }
 
@@ -27,6 +35,12 @@ pub data Room { rows: List<List<Tile>> }
 
 // Everything outside the room is wall, so every slide comes to an end.
 pub fn Room.tile(self, cell: Cell) -> Tile {
+  claim if 0 <= cell.y < @rows.size and 0 <= cell.x < @rows[cell.y].size {
+    result == @rows[cell.y][cell.x]
+  } else {
+    result is :wall
+  }
+
   row = @rows.get(cell.y) else return :wall
   row.get(cell.x) else :wall
 }
