@@ -1,7 +1,7 @@
 // A position in a level, and how a move changes it.
 part board_rules
 
-import ./body { Body, Contact, Touch }
+import ./body { Body, Contact, Finger, Touch, has_felt, is_only_match }
 import ./pieces { Hand, Tool }
 import ./room { Cell, Direction, Room }
 
@@ -108,6 +108,17 @@ pub fn Board.step(edit self, move: Move) -> Bool {
 
   claim @room == old @room
 
+  // The hands feel just the tools that have come to their fingertips, and nothing else changes
+  // what they remember or which of them is alive.
+  claim if can_step(old self, move) {
+    has_felt(old @body, new_touches(old self, @hands, @tools, @hands.size), @body)
+  }
+
+  // A step never leaves a single match waiting.
+  claim if can_step(old self, move) {
+    every hand in 0..@hands.size { not is_only_match(@body.memories, @body.living, hand) }
+  }
+
   // The slide goes on until the piece is stopped, or is a hand that has gone limp.
   claim result
     == (can_step(old self, move) and (move.piece is :tool(_) or @body.living == (old @body).living))
@@ -144,6 +155,7 @@ pub fn Board.step(edit self, move: Move) -> Bool {
   claim if @hands == old @hands and @tools == old @tools { @body == old @body }
 
   if @has_rung { return false }
+  spec before = self
   has_moved = match move.piece {
     :hand => @step_hand(move.direction)
     :tool(at) => @step_tool(at, move.direction)
@@ -151,17 +163,27 @@ pub fn Board.step(edit self, move: Move) -> Bool {
 
   if not has_moved { return false }
   mover = @body.living
-  @body.feel(@contacts_made_by(move.piece))
+  @body.feel(@contacts_made_by(move, proof_only(before)))
   move.piece is :tool(_) or @body.is_alive(mover)
 }
 
-// Returns the touches that `moved` has made by arriving where it is. A tool that was already
+// Returns the touches that a piece has made by arriving where it is. A tool that was already
 // resting on a spot isn't felt again. A hand that meets several tools feels them thumb first.
-fn Board.contacts_made_by(self, moved: Piece) -> List<Contact> {
+fn Board.contacts_made_by(self, move: Move, before: ProofOnly<Board>) -> List<Contact> {
+  proved require before.body == @body and has_stepped(before, move, self)
+  claim result == new_touches(before, @hands, @tools, @hands.size)
+
+  moved = move.piece
   var contacts = List<Contact>()
   for hand_at, hand in @hands {
+    invariant contacts == new_touches(before, @hands, @tools, hand_at)
+
     if moved is :hand and not @body.is_alive(hand_at) { continue }
-    for finger in 1..=5 {
+    for finger in 1..6 {
+      invariant contacts
+        == new_touches(before, @hands, @tools, hand_at)
+          + new_touches_on(before, @hands, @tools, hand_at, finger - 1)
+
       spot = hand.spot(finger)
       tool_at = @tools.find_where(tool => tool.cell == spot) else continue
       if moved is :hand or moved == :tool(tool_at) {

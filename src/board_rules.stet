@@ -98,3 +98,44 @@ spec fn has_stepped(before: Board, move: Move, after: Board) -> Bool {
 spec fn is_still(before: Board, after: Board) -> Bool {
   after.hands == before.hands and after.tools == before.tools and after.body == before.body
 }
+
+// Fingers are counted from the thumb, and each feels the cell just beyond its tip.
+spec fn is_at_fingertip(hand: Hand, finger: Int, cell: Cell) -> Bool {
+  cell.x - hand.corner.x == (if hand.thumb is :left { finger - 1 } else { 5 - finger })
+    and cell.y - hand.corner.y == (if hand.facing is :up { -1 } else { 3 })
+}
+
+// A finger is touched when there's a tool at its tip that wasn't there `before`, whichever of them
+// moved. `hands` and `tools` are as they lie now.
+spec fn new_touch(
+  before: Board,
+  hands: [Hand],
+  tools: [Tool],
+  hand: Size,
+  finger: Finger,
+) -> [Contact] {
+  now = hands.get(hand) else return []
+  was = before.hands.get(hand) else return []
+  at = tools.find_where(tool => is_at_fingertip(now, finger, tool.cell)) else return []
+  if before.tools.get(at) is some(tool) and is_at_fingertip(was, finger, tool.cell) { return [] }
+  [Contact { hand, touch: Touch { kind: tools[at].kind, finger } }]
+}
+
+// The new touches on a hand's first `count` fingers, thumb first.
+spec fn new_touches_on(
+  before: Board,
+  hands: [Hand],
+  tools: [Tool],
+  hand: Size,
+  count: Int,
+) -> [Contact] {
+  if count < 1 or count > 5 { return [] }
+  new_touches_on(before, hands, tools, hand, count - 1)
+    + new_touch(before, hands, tools, hand, count)
+}
+
+// The new touches on the first `count` hands.
+spec fn new_touches(before: Board, hands: [Hand], tools: [Tool], count: Size) -> [Contact] {
+  if count == 0 { return [] }
+  new_touches(before, hands, tools, count - 1) + new_touches_on(before, hands, tools, count - 1, 5)
+}

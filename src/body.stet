@@ -58,19 +58,7 @@ pub fn Body.matching_hands(self) -> List<Size> {
 // that are stroked together tie, whichever is listed first.
 pub fn Body.feel(edit self, contacts: [Contact]) {
   require contacts.all(contact => contact.hand < @memories.size)
-  spec felt = after_contacts(old @memories, contacts)
-
-  // Ownership moves only to a hand that alone matches, and it always does so.
-  claim @living == old @living or is_only_match(felt, old @living, @living)
-  claim every hand in 0..@memories.size {
-    if is_only_match(felt, old @living, hand) { @living == hand }
-  }
-
-  // A hand that goes limp forgets, and every other keeps the last three touches that it felt.
-  claim @memories.size == (old @memories).size
-  claim every hand, memory in @memories {
-    if hand == old @living and hand != @living { memory.is_empty() } else { memory == felt[hand] }
-  }
+  claim has_felt(old self, contacts, self)
 
   // Ownership never bounces back, or runs on to a third hand, without a new touch.
   claim if @living != old @living {
@@ -87,6 +75,29 @@ pub fn Body.feel(edit self, contacts: [Contact]) {
   [heir] = @matching_hands() else return
   @memories[@living] = []
   @living = heir
+}
+
+// The whole rule for one instant's touches.
+pub spec fn has_felt(before: Body, contacts: [Contact], after: Body) -> Bool {
+  felt = after_contacts(before.memories, contacts)
+
+  // Ownership moves only to a hand that alone matches, and it always does so.
+  moves_only_to_a_match =
+    after.living == before.living or is_only_match(felt, before.living, after.living)
+  always_moves = every hand in 0..felt.size {
+    if is_only_match(felt, before.living, hand) { after.living == hand }
+  }
+
+  // A hand that goes limp forgets, and every other keeps the last three touches that it felt.
+  remembers = after.memories.size == felt.size and every hand, memory in after.memories {
+    if hand == before.living and hand != after.living {
+      memory.is_empty()
+    } else {
+      memory == felt[hand]
+    }
+  }
+
+  moves_only_to_a_match and always_moves and remembers
 }
 
 // Each hand's last three touches, once it has felt its share of `contacts`.
