@@ -1,5 +1,5 @@
 // One try at a level: the piece that's picked up, the slide under way, and the moves to undo.
-import ./board { Board, Move, Piece }
+import ./board { Board, Move, Piece, distance_to_edge }
 import ./body { Kind }
 import ./room { Direction }
 
@@ -56,6 +56,9 @@ pub fn Attempt.push(edit self, direction: Direction) {
     @turns == old @turns + [Turn { before: old @board, move: Move { piece: @selected, direction } }]
   }
 
+  // The piece that's held is the one that slides, the way that it was pushed.
+  claim (@board, @sliding) == after_step(old @board, Move { piece: old @selected, direction })
+
   turn = Turn { before: @board, move: Move { piece: @selected, direction } }
   @sliding = turn.move
   @advance()
@@ -65,7 +68,13 @@ pub fn Attempt.push(edit self, direction: Direction) {
 // Plays one more cell of the slide, if there is one.
 pub fn Attempt.advance(edit self) {
   claim @turns == old @turns
-  claim if old @sliding is none { @board == old @board }
+
+  // What the player watches is the board's own step, and it goes on for as long as the board says.
+  claim if old @sliding is some(move) {
+    (@board, @sliding) == after_step(old @board, move)
+  } else {
+    self == old self
+  }
 
   move = @sliding else return
   body_before = @board.body
@@ -75,8 +84,14 @@ pub fn Attempt.advance(edit self) {
 
 pub fn Attempt.finish_slide(edit self) {
   claim @sliding is none and @turns == old @turns
+  claim if old @sliding is none { self == old self }
+  claim terminates
 
-  while @sliding is not none { @advance() }
+  while @sliding is not none {
+    decreases if @sliding is some(move) { distance_to_edge(@board, move) + 1 } else { 0 }
+
+    @advance()
+  }
 }
 
 pub fn Attempt.undo(edit self) {
@@ -89,4 +104,11 @@ pub fn Attempt.undo(edit self) {
 
   turn = @turns.pop() else return
   self = Attempt { board: turn.before, turns: @turns, selected: turn.move.piece }
+}
+
+// For claims, which can't call `Board.step` themselves. Returns the board one cell later, and the
+// move if its slide goes on.
+fn after_step(take board: Board, move: Move) -> (Board, Move?) {
+  goes_on = board.step(move)
+  (board, if goes_on { move } else { none })
 }

@@ -92,7 +92,17 @@ pub fn Board.gates_are_open(self) -> Bool {
 
 // Slides a piece until something stops it.
 pub fn Board.slide(edit self, move: Move) {
-  while @step(move) {}
+  claim terminates
+
+  // It stops short only if it's a hand that has gone limp.
+  claim not can_step(self, move) or (move.piece is :hand and @body.living != (old @body).living)
+
+  loop {
+    invariant move.piece is :tool(_) or @body.living == (old @body).living
+    decreases distance_to_edge(self, move)
+
+    if not @step(move) { return }
+  }
 }
 
 // Moves a piece by one cell if it can, and returns whether its slide goes on. Ownership can move
@@ -122,6 +132,11 @@ pub fn Board.step(edit self, move: Move) -> Bool {
   // The slide goes on until the piece is stopped, or is a hand that has gone limp.
   claim result
     == (can_step(old self, move) and (move.piece is :tool(_) or @body.living == (old @body).living))
+
+  // So every slide comes to an end.
+  claim if result {
+    distance_to_edge(self, move) < distance_to_edge(old self, move)
+  }
 
   // A living hand that's pushed into the bell always rings it.
   claim @has_rung == (old @has_rung or strikes_bell(old self, move))

@@ -99,6 +99,27 @@ spec fn is_still(before: Board, after: Board) -> Bool {
   after.hands == before.hands and after.tools == before.tools and after.body == before.body
 }
 
+// How far the piece is from the edge of the room that it's pushed toward.
+pub spec fn distance_to_edge(board: Board, move: Move) -> Int {
+  claim result >= 0
+
+  if move.piece is :tool(at) and at >= board.tools.size { return 0 }
+  cell = match move.piece {
+    :hand => board.hands[board.body.living].corner
+    :tool(at) => board.tools[at].cell
+  }
+
+  row = board.room.rows.get(cell.y) else return 0
+  distance = match move.direction {
+    :up => cell.y
+    :down => board.room.rows.size - cell.y
+    :left => cell.x
+    :right => row.size - cell.x
+  }
+
+  max(distance, 0)
+}
+
 // Fingers are counted from the thumb, and each feels the cell just beyond its tip.
 spec fn is_at_fingertip(hand: Hand, finger: Int, cell: Cell) -> Bool {
   cell.x - hand.corner.x == (if hand.thumb is :left { finger - 1 } else { 5 - finger })
