@@ -15,9 +15,27 @@ pub type Attempt {
   // Whether anything was felt at the last step.
   pub readonly has_just_felt: Bool = false,
 }
+  // A slide under way can always be undone.
+  claim if @sliding is some(move) { @turns.last() is some(turn) and turn.move == move }
+
+  // Whatever is done, undoing every move leads back to where the attempt began.
+  claim every method { first_board(self) == first_board(old self) }
+
+  // The board never changes behind undo's back, and an earlier turn is never rewritten.
+  claim every method {
+    if @turns.size == (old @turns).size and old @sliding is none { @board == old @board }
+  }
+  claim every method {
+    @turns.is_prefix_of(old @turns) or (old @turns).is_prefix_of(@turns)
+  }
+
+spec fn first_board(attempt: Attempt) -> Board {
+  if attempt.turns.first() is some(turn) { turn.before } else { attempt.board }
+}
 
 pub fn Attempt.new(take board: Board) -> Attempt {
   require not board.tools.is_empty()
+  claim result.board == board and result.turns.is_empty()
 
   Attempt { board }
 }
@@ -59,10 +77,14 @@ pub fn Attempt.push(edit self, direction: Direction) {
   // The piece that's held is the one that slides, the way that it was pushed.
   claim (@board, @sliding) == after_step(old @board, Move { piece: old @selected, direction })
 
-  turn = Turn { before: @board, move: Move { piece: @selected, direction } }
-  @sliding = turn.move
+  move = Move { piece: @selected, direction }
+  @turns.push(Turn { before: @board, move })
+  @sliding = move
   @advance()
-  if @board == turn.before { @sliding = none } else { @turns.push(turn) }
+  if @board == @turns[@turns.size - 1].before {
+    @sliding = none
+    _ = @turns.pop()
+  }
 }
 
 // Plays one more cell of the slide, if there is one.
