@@ -1,5 +1,9 @@
 import random
+import ./body { Memory }
 import ./levels
+import ./model { Model }
+import ./pieces { Facing, Side }
+import ./room { Tile }
 import ./plan
 
 fn slid(take board: Board, piece: Piece, directions: [Direction]) -> Board {
@@ -162,66 +166,96 @@ test "a tool that rests in a gateway holds every gate open, until it leaves" {
   expect slid(board, :tool(1), [:right]).tools[1].cell.x == 3
 }
 
-// What follows is a plain model of touching, written from the rules, which calls none of the game's
-// code. It looks at what's against what before and after a step, and calls anything new a touch.
-
-// Returns (hand, finger, tool) for each tool that's at a fingertip.
-fn meetings(board: Board) -> List<(Int, Int, Int)> {
-  var found = List<(Int, Int, Int)>()
-  for hand_at, hand in board.hands {
-    fingers = if hand.thumb is :left { [1, 2, 3, 4, 5] } else { [5, 4, 3, 2, 1] }
-    for tool_at, tool in board.tools {
-      finger = fingers.get(tool.cell.x - hand.corner.x) else continue
-      if tool.cell.y - hand.corner.y == (if hand.facing is :up { -1 } else { 3 }) {
-        found.push((hand_at, finger, tool_at))
-      }
+// Plays the moves on the board and on the model, and compares all of both after every cell.
+fn play_beside_model(take board: Board, moves: [Move]) {
+  var model = Model.of(board)
+  for move in moves {
+    loop {
+      goes_on = board.step(move)
+      expect goes_on == model.step(move)
+      expect Model.of(board) == model
+      if not goes_on { break }
     }
   }
-
-  found.sorted()
 }
 
-type Model { felt: List<List<Touch>>, owner: Int = 0 }
-
-fn Model.watch(edit self, before: Board, after: Board) {
-  for (hand, finger, tool) in meetings(after) {
-    if meetings(before).has((hand, finger, tool)) { continue }
-    @felt[hand].push(Touch { kind: after.tools[tool].kind, finger })
-    if @felt[hand].size > 3 { _ = @felt[hand].remove(0) }
-  }
-
-  var alike = List<Int>()
-  for hand, touches in @felt {
-    if hand != @owner and touches.size == 3 and touches == @felt[@owner] { alike.push(hand) }
-  }
-
-  if alike.size == 1 {
-    @felt[@owner] = []
-    @owner = alike[0]
-  }
+fn random_moves(edit rng: random.Rng, board: Board, count: Size) -> List<Move> {
+  List.filled_by(count, _ => {
+    choice = rng.below(board.tools.size + 1)
+    piece: Piece = if choice == 0 { :hand } else { :tool(choice - 1) }
+    Move { piece, direction: Direction.all[rng.below(4)] }
+  })
 }
 
 // Each run starts somewhere along a solution, since random moves alone seldom change hands.
-test "touches and ownership agree with the model at every step" (seed: u64) {
+test "places, touches and ownership agree with the model at every step" (seed: u64) {
+  set_time_limit(120s)
   var rng = random.new(seed)
   for level in levels.all {
-    var board = level.start(), moves = copy level.winning_moves()[..rng.below(level.par())]
-    var model = Model { felt: board.body.memories.map(memory => copy memory[..]) }
-    for _ in 0..40 {
-      choice = rng.below(board.tools.size + 1)
-      piece: Piece = if choice == 0 { :hand } else { :tool(choice - 1) }
-      moves.push(Move { piece, direction: Direction.all[rng.below(4)] })
-    }
+    board = level.start()
+    known = level.winning_moves()[..rng.below(level.par() + 1)]
+    play_beside_model(board, known + random_moves(edit rng, board, 40))
+  }
+}
 
-    for move in moves {
-      loop {
-        before = board
-        goes_on = board.step(move)
-        model.watch(before, board)
-        expect board.body.living == model.owner
-        expect every hand, memory in board.body.memories { memory == model.felt[hand] }
-        if not goes_on { break }
-      }
+// A room that no designer would draw: gates and plates anywhere, and hands that lie close together.
+// The hands remember nearly the same things, so that matches and ties are common.
+fn crowded_room(edit rng: random.Rng) -> Board {
+  odd_tiles: List<Tile> = [:gate, :gate, :gate, :gate, :plate, :plate, :grille, :wall, :bell]
+  room = Room {
+    rows: List.filled_by(
+      9,
+      _ => List.filled_by(14, _ => odd_tiles.get(rng.below(110)) else :floor),
+    ),
+  }
+
+  var hands = List<Hand>(), tools = List<Tool>(), memories = List<Memory>()
+  var board: Board? = none
+  for _ in 0..60 {
+    cell = Cell { x: rng.below(14), y: rng.below(9) }
+    if hands.size < 3 and tools.size >= 2 * hands.size - 2 {
+      hand = Hand { corner: cell, facing: Facing.all[rng.below(2)], thumb: Side.all[rng.below(2)] }
+      text = ["B3 B2 B1", "B3 B4 B5", "B4 B3 B2", "B2 B3 B4", "B3 B2", ""][rng.below(6)]
+      memory = body.parse_memory(text) else panic("not a memory")
+      board = Board.new(room, hands + [hand], tools, Body.new(memories + [memory])) else continue
+      hands.push(hand)
+      memories.push(memory)
+    } else if tools.size < 5 {
+      tool = Tool { kind: if tools.size == 3 { :ice } else { :brush }, cell }
+      board = Board.new(room, hands, tools + [tool], Body.new(memories)) else continue
+      tools.push(tool)
     }
   }
+
+  board else crowded_room(edit rng)
+}
+
+test "the model agrees in crowded rooms too" (seed: u64) {
+  set_time_limit(120s)
+  var rng = random.new(seed)
+  for _ in 0..5 {
+    board = crowded_room(edit rng)
+    play_beside_model(board, random_moves(edit rng, board, 60))
+  }
+}
+
+test "play in crowded rooms reaches the rare cases" {
+  var rng = random.new(1), seen = Set<Text>()
+  for _ in 0..100 {
+    var board = crowded_room(edit rng)
+    for move in random_moves(edit rng, board, 60) {
+      was_alive = board.body.living
+      board.slide(move)
+      if board.body.living != was_alive {
+        seen.add(if move.piece is :hand { "limp in mid-slide" } else { "handover by a tool" })
+      }
+
+      if board.tools.any(tool => board.room.tile(tool.cell) is :gate) { seen.add("tool in a gate") }
+      if board.body.matching_hands().size > 1 { seen.add("tie") }
+      if board.has_rung { seen.add("bell") }
+    }
+  }
+
+  expect seen
+    == Set.of(["limp in mid-slide", "handover by a tool", "tool in a gate", "tie", "bell"])
 }
