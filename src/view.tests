@@ -1,5 +1,7 @@
 // A Session runs the view with no terminal.
+import ./body { Touch }
 import ./levels { Level }
+import ./model { Model }
 import ./room { Direction }
 
 type Player { app: App, session: ui.Session }
@@ -144,11 +146,24 @@ test "a window that's too small pauses the game, but Q still quits" {
   expect player.session.has_quit()
 }
 
-fn shows_every_touch(screen: Str, body: Body) -> Bool {
-  every hand, memory in body.memories {
-    slots = List<Text>.filled(3 - memory.size, "--") + memory.map(touch => touch.code())
-    screen.contains("{hand_names[hand]}  {slots.join(" ")}")
+// Each hand has one line, which has its touches, and then says whether it's alive or in a tie.
+fn shows_every_touch(screen: Str, board: Board) -> Bool {
+  model = Model.of(board)
+  every hand, memory in model.felt {
+    slots = List<Text>.filled(3 - memory.size, "--") + memory.map(touch => code_of(touch))
+    mark = if hand == model.owner { "YOU" } else if model.alike().has(hand) { "tie" } else { "" }
+    start = "{hand_names[hand]}  {slots.join(" ")}"
+    screen.count(start) == 1 and rest_of_line(screen, start) == mark
   }
+}
+
+fn code_of(touch: Touch) -> Text {
+  "{touch.kind.name.first_bytes(1).upper_ascii()}{touch.finger}"
+}
+
+fn rest_of_line(screen: Str, start: Str) -> Text {
+  rest = screen.cut_text(start).1 else ""
+  rest.cut('\n').0.cut_text("│").0.trim()
 }
 
 test "every hand's touches are in view at every moment of every solution" {
@@ -157,7 +172,9 @@ test "every hand's touches are in view at every moment of every solution" {
   for key in winning_keys(levels.all[index]).chars {
     player.session.send_keys("{key}")
     loop {
-      expect shows_every_touch(player.wait(25ms), player.app.attempt().board.body)
+      screen = player.wait(25ms)
+      expect shows_every_touch(screen, player.app.attempt().board)
+      expect screen.count("YOU") == 2  // once on the board, and once by the touches
       if player.app.attempt().sliding is none { break }
     }
   }
@@ -175,6 +192,6 @@ test "every hand's touches are in view after any keys, in any window" (
     player.session.resize(sizes[choice % sizes.size])
     player.session.send_keys("{choosable[choice % choosable.size]}")
     screen = player.wait(50ms)
-    expect shows_every_touch(screen, player.app.attempt().board.body)
+    expect shows_every_touch(screen, player.app.attempt().board)
   }
 }
