@@ -13,6 +13,14 @@ test "no level starts with a match" {
   expect all[each(0..all.size)].start().body.matching_hands().is_empty()
 }
 
+// A longer row wouldn't be drawn whole, and a hand with no memory would be read as floor.
+test "every plan is a rectangle that fits, and has a memory for each of its hands" {
+  level = all[each(0..all.size)]
+  rows = level.plan.lines()
+  expect rows.size <= 14 and rows.all(row => row.size == rows[0].size <= 27)
+  expect level.plan.bytes.count(symbol => symbol is 'a'..='d') == 10 * level.memories.size
+}
+
 // Searches breadth first, and returns none if the bell can't be rung.
 fn fewest_moves(start: Board) -> Int? {
   var seen = Set<(List<Hand>, List<Tool>, List<Memory>, Size)>()
@@ -65,10 +73,31 @@ fn reach(board: Board, passes_gates: Bool) -> List<Hand> {
   found
 }
 
-test "no level can be won without changing hands" {
-  board = all[each(0..all.size)].start()
+// Returns false only if the first hand can't ring the bell, however the other pieces are moved.
+fn might_win_alone(board: Board) -> Bool {
   can_open_gates = board.gates_are_open()
     or reach(board, false).any(hand => hand.covers_any(cell => board.room.tile(cell) is :plate))
-  places = reach(board, can_open_gates)
-  expect not places.any(hand => hand.covers_any(cell => board.room.tile(cell) is :bell))
+
+  // A hand rings the bell by being pushed at it, even if a wall beside the bell leaves it no room.
+  reach(board, can_open_gates).any(hand => Direction.all.any(direction => {
+    pushed = Hand { ..hand, corner: hand.corner.next(direction) }
+    pushed.covers_any(cell => board.room.tile(cell) is :bell)
+  }))
+}
+
+test "no level can be won without changing hands" {
+  expect not might_win_alone(all[each(0..all.size)].start())
+}
+
+test "that check sees a bell in the open, in a wall, or past a gate that the hand can open" {
+  board = plan.read(
+    each(
+      "12345...\naaaaa..!\naaaaa...",
+      "12345..#\naaaaa..!\naaaaa..#",
+      "12345.=.\naaaaao=!\naaaaa.=.",
+    ),
+    [""],
+  )
+  expect fewest_moves(board) == 1
+  expect might_win_alone(board)
 }
