@@ -1,5 +1,7 @@
 // A Session runs the view with no terminal.
-import ./body { Touch }
+import random
+import ./board { Move }
+import ./body { Kind, Touch }
 import ./levels { Level }
 import ./model { Model }
 import ./room { Direction }
@@ -193,5 +195,92 @@ test "every hand's touches are in view after any keys, in any window" (
     player.session.send_keys("{choosable[choice % choosable.size]}")
     screen = player.wait(50ms)
     expect shows_every_touch(screen, player.app.attempt().board)
+  }
+}
+
+// One level of a plain model of the game's keys. It keeps every position, with the piece that left
+// it.
+type PlainLevel { now: Model, past: List<(Model, Piece)> = [], held: Piece = :tool(0) }
+
+type PlainGame { levels: List<PlainLevel>, at: Int, shows_rules: Bool = false }
+
+fn plain_level(index: Int) -> PlainLevel { PlainLevel { now: Model.of(levels.all[index].start()) } }
+
+fn PlainLevel.slide(edit self, direction: Direction) {
+  before = @now
+  @now.slide(Move { piece: @held, direction })
+  if @now != before { @past.push((before, @held)) }
+}
+
+// Holds the first piece after the one that's held that's of this kind, or of any if it's none.
+fn PlainLevel.hold_next(edit self, kind: Kind?) {
+  ring = List.filled_by(@now.tools.size, at => Piece.tool(at)) + [Piece.hand]
+  held_at = ring.find(@held) else panic("no such piece")
+  for piece in ring[held_at + 1..] + ring[..=held_at] {
+    if kind is none or (piece is :tool(at) and kind == @now.tools[at].kind) {
+      @held = piece
+      return
+    }
+  }
+}
+
+fn PlainGame.press(edit self, key: Char, has_room: Bool) {
+  if replace(edit @shows_rules, false) or not has_room { return }
+  edit level = @levels[@at]
+  match key {
+    'w' => level.slide(:up)
+    's' => level.slide(:down)
+    'a' => level.slide(:left)
+    'd' => level.slide(:right)
+    'h' => level.held = :hand
+    '\t' => level.hold_next(none)
+    'b' => level.hold_next(:brush)
+    'f' => level.hold_next(:feather)
+    'i' => level.hold_next(:ice)
+    'u' => if level.past.pop() is some((before, piece)) {
+      level.now = before
+      level.held = piece
+    }
+    'r' => level = plain_level(@at)
+    'n' => @at = (@at + 1) % @levels.size
+    'p' => @at = (@at + @levels.size - 1) % @levels.size
+    '\r' => for _ in 0..@levels.size {
+      if @levels[@at].now.has_rung { @at = (@at + 1) % @levels.size }
+    }
+    '?' => @shows_rules = true
+    else => {}
+  }
+}
+
+// Each run starts along a solution. Keys come before, during and after slides.
+test "any keys, at any speed, do just what they do in a plain game" (seed: u64) {
+  set_time_limit(120s)
+  var rng = random.new(seed)
+  index = rng.below(levels.all.size)
+  solution = winning_keys(levels.all[index]).char_list()
+  choosable = "wasdwasdwasd\t\thhbfiuuuurnp\rc?x".char_list()
+  known = solution[..min(rng.below(2 * solution.size), solution.size)]
+  typed = known + List.filled_by(25, _ => choosable[rng.below(choosable.size)])
+
+  var player = Player.new(index + 1)
+  var game = PlainGame { levels: List.filled_by(levels.all.size, at => plain_level(at)), at: index }
+  for at, key in typed {
+    has_room = at < known.size or rng.below(10) > 0
+    player.session.resize(if has_room { (80, 24) } else { (40, 10) })
+    player.session.send_keys("{key}")
+    game.press(key, has_room)
+    screen = player.wait(25ms * rng.below(3))
+
+    var settled = copy player.app.attempt()
+    settled.finish_slide()
+    level = game.levels[game.at]
+    expect player.app.level_index == game.at and settled.selected == level.held
+    expect Model.of(settled.board) == level.now
+    expect settled.turns.map(turn => (Model.of(turn.before), turn.move.piece)) == level.past
+    expect shows_every_touch(screen, player.app.attempt().board)
+    if has_room { expect screen.contains("Moves {level.past.size} ") }
+    if has_room {
+      expect screen.contains("Press a key to go back") == game.shows_rules
+    }
   }
 }
