@@ -42,7 +42,14 @@ table command_for(key: Key) -> Command {
 // Only quitting works unless `can_play`, so that nobody makes moves that they can't see.
 pub fn handle(edit app: App, can_play: Bool) {
   ui.intercept_keys(event => {
-    :key(key, :plain) = event else return false
+    :key(key, modifiers) = event else return false
+
+    // These do nothing in the game, but are passed on, so that Ctrl-C and Ctrl-Z still work.
+    if modifiers is not :plain {
+      obey(edit app, :dismiss)
+      return false
+    }
+
     plain_key: Key = if key is :char(letter) { :char(letter.lower_ascii()) } else { key }
     command = command_for(plain_key)
 

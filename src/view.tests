@@ -136,6 +136,13 @@ test "a key closes the rules, and does nothing else" {
   expect screen_after(1, each("?d", "??", "?x")) == screen_after(1, "")
 }
 
+// Shift-Right, Ctrl-X and Shift-Tab.
+test "a key with a modifier closes the rules too, and makes no move" {
+  key = each("\x1b[1;2C", "\x18", "\x1b[Z")
+  expect screen_after(1, "?{key}") == screen_after(1, "")
+  expect screen_after(1, key) == screen_after(1, "")
+}
+
 test "a window that's too small pauses the game, but Q still quits" {
   var player = Player.new(1)
   player.session.resize(each((79, 24), (80, 23)))
