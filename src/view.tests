@@ -143,6 +143,13 @@ test "a key with a modifier closes the rules too, and makes no move" {
   expect screen_after(1, key) == screen_after(1, "")
 }
 
+test "all four hands' touches fit in a window of 20 by 5" {
+  var player = Player.new(12)
+  _ = player.press(winning_keys(levels.all[11]).first_bytes(each(0, 10, 20, 30)))
+  player.session.resize((20, 5))
+  expect shows_every_touch(player.look(), player.app.attempt().board)
+}
+
 test "a window that's too small pauses the game, but Q still quits" {
   var player = Player.new(1)
   player.session.resize(each((79, 24), (80, 23)))
