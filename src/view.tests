@@ -173,6 +173,16 @@ fn shows_every_touch(screen: Str, board: Board) -> Bool {
   }
 }
 
+fn shows_board(screen: Str, attempt: Attempt) -> Bool {
+  held: Piece? = if attempt.sliding is not none or attempt.board.has_rung {
+    none
+  } else {
+    attempt.selected
+  }
+
+  scene.picture(attempt.board, held).text().lines().all(line => screen.contains(line))
+}
+
 fn code_of(touch: Touch) -> Text {
   "{touch.kind.name.first_bytes(1).upper_ascii()}{touch.finger}"
 }
@@ -191,6 +201,7 @@ test "every hand's touches are in view at every moment of every solution" {
       screen = player.wait(25ms)
       expect shows_every_touch(screen, player.app.attempt().board)
       expect screen.count("YOU") == 2  // once on the board, and once by the touches
+      expect shows_board(screen, player.app.attempt())
       if player.app.attempt().sliding is none { break }
     }
   }
@@ -292,9 +303,9 @@ test "any keys, at any speed, do just what they do in a plain game" (seed: u64) 
     expect Model.of(settled.board) == level.now
     expect settled.turns.map(turn => (Model.of(turn.before), turn.move.piece)) == level.past
     expect shows_every_touch(screen, player.app.attempt().board)
-    if has_room { expect screen.contains("Moves {level.past.size} ") }
-    if has_room {
-      expect screen.contains("Press a key to go back") == game.shows_rules
-    }
+    if not has_room { continue }
+    expect screen.contains("Moves {level.past.size} ")
+    expect screen.contains("Press a key to go back") == game.shows_rules
+    expect game.shows_rules or shows_board(screen, player.app.attempt())
   }
 }
