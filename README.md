@@ -42,20 +42,36 @@ It needs a UTF-8 terminal of at least 80 by 24. It saves nothing, and every leve
 | C, ?, Q | Show a clue, show the rules, quit |
 
 ## What's proved
-- Exactly one hand is alive.
-- After the touches of any instant, ownership moves if and only if a single other hand matches the
-  last three in kind and finger. The old hand forgets, every other keeps its last three, and no
-  match is left to bounce ownership back. Working out which touches a slide makes is only tested.
-- A limp hand never moves, and the bell rings only when the living hand slides into it.
-- No two pieces overlap, no piece is inside a wall, and no hand is inside a grille. Nothing enters a
-  gateway unless a hand is on a plate or a piece is in a gateway already.
-- Every move that changes the board keeps the board from before it, and undo restores just that.
+These hold on any board, and not just in the twelve levels. A slide is made of steps of one cell.
+- **One hand.** Exactly one hand is alive.
+- **Sliding.** A step moves just the chosen piece, by one cell, the way it was pushed. It does so if
+  and only if the bell hasn't rung and no wall, bell, closed gate or other piece is in the way, nor
+  a grille for a hand. A slide goes on until then, or until the sliding hand goes limp, and always
+  ends. A limp hand never moves, and no two pieces overlap.
+- **Gates.** They're open if and only if a hand is on a plate or a piece is in a gateway.
+- **Touches.** A step touches just the fingers that have a tool at their tip that wasn't there
+  before, thumb first. Each hand keeps its last three, except that one that goes limp forgets.
+- **Ownership.** When a piece moves a cell, ownership moves if and only if a single other hand then
+  matches the last three touches in kind, finger and order. No single match is left waiting, and a
+  push that moves nothing changes no touches and no ownership.
+- **The bell.** It rings if and only if the living hand is pushed into it, and then nothing slides.
+- **Undo.** Every move that changes the board keeps the board from before it, and undo restores just
+  that, even in the middle of a slide. However a level is played, undoing every move leads back to
+  its start.
+
+The proofs begin with a board that has been read from its plan, and with a request to push, pick or
+undo. They end with the board that results, so they say nothing about the keys or the screen. They
+don't rule out a panic either: indexes and sums are checked at run time.
 
 ## What's only tested
-- Slides go as far as they should, and make the right touches. The touches are compared with a plain
-  model over random play.
-- Every level can be won, none in fewer moves than par (by a search of all shorter games), and none
-  without changing hands. Following the clues wins.
+- Plans are read correctly, and no level starts with a match. Every level can be won, none in fewer
+  moves than par (by a search of all shorter games), and none without changing hands (by a search
+  of everywhere that the first hand could get to). Following the clues wins.
+- Each key does what it should, at any speed, and that includes picking pieces, restarting and
+  changing levels. Random typing is compared with a plain model of the game. That model also checks
+  the proved rules a second way, over random play in the levels and in random rooms.
+- The screen shows the board as it is now, with just the living hand labeled `YOU` and in skin
+  color.
 - Every hand's touches are on the screen during slides, over the rules page and in windows as small
-  as 20 by 5.
-- The keys, the drawing, and putting the terminal back. Indexes and sums are checked at run time.
+  as 20 by 5. A smaller window may cut some off.
+- The rest of the drawing, and putting the terminal back.
