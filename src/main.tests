@@ -2,6 +2,7 @@
 import sockets { FakeSignals }
 import system { FakeEnv, FakeLog, FakeStdin, FakeStdout }
 import unix { FakeTerminal }
+import extra/tui
 
 with Env = FakeEnv.new(),
   Log = FakeLog.new(),
@@ -47,4 +48,28 @@ test "--level chooses where to start" {
 test "a level that doesn't exist is refused" {
   Env.arguments = ["--level", each("0", "13", "x")]
   expect main() == 2
+}
+
+// Types the keys a second apart, and returns what's on the screen just before Ctrl-C closes it. A
+// Session can't stand in for this, since it reads keys by its own options and not by main's.
+fn screen_after(keys: [Str]) -> Text {
+  run_as_written()
+  Stdout.out = []
+  for at, key in keys { Stdin.after(1s * (at + 1), key) }
+  Stdin.after(1s * (keys.size + 3), "\x03")
+  expect main() == 130
+
+  leave_full_screen = "\x1b[?1049l"
+  var screen = tui.Pane.new(80, 24, 0)
+  _ = screen.push(Stdout.out.cut_bytes(leave_full_screen).0)
+  screen.frame(0).text()
+}
+
+test "Alt-R doesn't wipe out a win" {
+  expect screen_after(["dhs", "\x1br"]).contains("Ding! 2 moves")
+}
+
+test "Alt-D only closes the rules" {
+  screen = screen_after(["?", "\x1bd"])
+  expect screen.contains("Moves 0") and not screen.contains("Rules")
 }
