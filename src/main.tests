@@ -73,3 +73,26 @@ test "Alt-D only closes the rules" {
   screen = screen_after(["?", "\x1bd"])
   expect screen.contains("Moves 0") and not screen.contains("Rules")
 }
+
+// What a terminal sends for keys that README.md doesn't list: any other character, anything with
+// Alt or Ctrl, and an arrow or Tab with Shift.
+fn unlisted_keys() -> List<Text> {
+  ascii = List.filled_by(128, code => "{Char(u8(code))}")
+  arrows = ["A", "B", "C", "D"]
+
+  // The library stops or suspends the program at Ctrl-C and Ctrl-Z.
+  listed = "wasd\t hbfiu\x08\x7frnp\rc?q\x03\x1a"
+  ascii.filter(key => not listed.contains(key.lower_ascii()))
+    + ascii.map(key => "\x1b{key}")
+    + arrows.map(arrow => "\x1b\x1b[{arrow}")
+    + arrows.flat_map(arrow => List.filled_by(7, mods => "\x1b[1;{mods + 2}{arrow}"))
+    + ["\x1b[Z"]
+}
+
+test "a key that isn't listed changes nothing, and just closes the rules" {
+  set_time_limit(120s)
+  keys = unlisted_keys()
+  key = keys[each(0..keys.size)]
+  (position, page) = each(("nd", ""), ("nd", "?"), ("dhs", ""))
+  expect screen_after([position, page, key]) == screen_after([position])
+}
