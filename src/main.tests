@@ -96,3 +96,7 @@ test "a key that isn't listed changes nothing, and just closes the rules" {
   (position, page) = each(("nd", ""), ("nd", "?"), ("dhs", ""))
   expect screen_after([position, page, key]) == screen_after([position])
 }
+
+test "Backspace undoes on a terminal that sends it as Ctrl-H" {
+  expect screen_after(["d", "\x08"]).contains("Moves 0")
+}
