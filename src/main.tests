@@ -100,3 +100,22 @@ test "a key that isn't listed changes nothing, and just closes the rules" {
 test "Backspace undoes on a terminal that sends it as Ctrl-H" {
   expect screen_after(["d", "\x08"]).contains("Moves 0")
 }
+
+// Each row has the keys that lead up to it, a key, and the other ways that the same thing is sent.
+// Arrows and the keypad's Enter have a second form, for a terminal in application mode.
+const spellings: List<(Text, Text, List<Text>)> = [
+  ("", "d", ["D", "\x1b[C", "\x1bOC"]),
+  ("dh", "a", ["A", "\x1b[D", "\x1bOD"]),
+  ("dh", "w", ["W", "\x1b[A", "\x1bOA"]),
+  ("dh", "s", ["S", "\x1b[B", "\x1bOB"]),
+  ("d", "\t", [" "]),
+  ("d", "u", ["U", "\x7f", "\x08"]),
+  ("dhs", "\r", ["\x1bOM"]),
+]
+
+test "a listed key works however the terminal sends it" {
+  (position, key, others) = spellings[each(0..spellings.size)]
+  expected = screen_after([position, key])
+  expect expected != screen_after([position])
+  for other in others { expect screen_after([position, other]) == expected }
+}
