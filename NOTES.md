@@ -32,5 +32,6 @@
   win or restarting takes the mark away. A restart can't be undone.
 - A clue follows one known solution. It may ask for undos from a position that could still be won.
 - On the rules page, Q quits and any other key only closes the page.
-- A key with Ctrl or Alt, or an arrow or Tab with Shift, makes no move and picks no piece.
+- A key with Ctrl or Alt, or an arrow or Tab with Shift, makes no move and picks no piece. Ctrl-H
+  is Backspace, since some terminals send that for it.
 - In a window under 80 by 24, only the touches are shown, and no move can be made.

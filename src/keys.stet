@@ -42,16 +42,18 @@ table command_for(key: Key) -> Command {
 // Only quitting works unless `can_play`, so that nobody makes moves that they can't see.
 pub fn handle(edit app: App, can_play: Bool) {
   ui.intercept_keys(event => {
-    :key(key, modifiers) = event else return false
-
-    // These do nothing in the game, but are passed on, so that Ctrl-C and Ctrl-Z still work.
-    if modifiers is not :plain {
-      obey(edit app, :dismiss)
-      return false
+    command = match event {
+      // Some terminals send Backspace as Ctrl-H.
+      :key(:char('h'), :ctrl) => command_for(:backspace)
+      :key(:char(letter), :plain) => command_for(:char(letter.lower_ascii()))
+      :key(key, :plain) => command_for(key)
+      // These do nothing in the game, but are passed on, so that Ctrl-C and Ctrl-Z still work.
+      :key(_, _) => {
+        obey(edit app, :dismiss)
+        return false
+      }
+      else => return false
     }
-
-    plain_key: Key = if key is :char(letter) { :char(letter.lower_ascii()) } else { key }
-    command = command_for(plain_key)
 
     // The rules cover the board, so a key there just closes them.
     is_board_in_view = can_play and app.help != :rules
