@@ -1,5 +1,5 @@
 // One try at a level: the piece that's picked up, the slide under way, and the moves to undo.
-import ./board { Board, Move, Piece, distance_to_edge }
+import ./board { Board, Move, Piece, distance_to_edge, has_come_to_rest }
 import ./body { Kind }
 import ./room { Direction }
 
@@ -33,6 +33,11 @@ spec fn first_board(attempt: Attempt) -> Board {
   if attempt.turns.first() is some(turn) { turn.before } else { attempt.board }
 }
 
+// Picking a piece changes nothing but which piece is held.
+spec fn is_same_play(before: Attempt, after: Attempt) -> Bool {
+  after.board == before.board and after.turns == before.turns and after.sliding == before.sliding
+}
+
 pub fn Attempt.new(take board: Board) -> Attempt {
   require not board.tools.is_empty()
   claim result.board == board and result.turns.is_empty()
@@ -40,16 +45,24 @@ pub fn Attempt.new(take board: Board) -> Attempt {
   Attempt { board }
 }
 
-pub fn Attempt.select_hand(edit self) { @selected = :hand }
+pub fn Attempt.select_hand(edit self) {
+  claim is_same_play(old self, self)
+
+  @selected = :hand
+}
 
 // Goes through the tools in order, and then to the hand.
 pub fn Attempt.select_next(edit self) {
+  claim is_same_play(old self, self)
+
   at = @first_tool_after_selected()
   @selected = if at < @board.tools.size { :tool(at) } else { :hand }
 }
 
 // Picks the next tool of this kind, if the level has one.
 pub fn Attempt.select_kind(edit self, kind: Kind) {
+  claim is_same_play(old self, self)
+
   for offset in 0..@board.tools.size {
     at = (@first_tool_after_selected() + offset) % @board.tools.size
     if @board.tools[at].kind == kind {
@@ -109,7 +122,19 @@ pub fn Attempt.finish_slide(edit self) {
   claim if old @sliding is none { self == old self }
   claim terminates
 
+  // A slide that's hurried still stops short only if it's a hand that has gone limp.
+  claim if old @sliding is some(move) { has_come_to_rest(old @board, move, @board) }
+
   while @sliding is not none {
+    invariant if old @sliding is some(move) {
+      if @sliding is none {
+        has_come_to_rest(old @board, move, @board)
+      } else {
+        @sliding == move
+          and (move.piece is :tool(_) or @board.body.living == (old @board).body.living)
+      }
+    }
+
     decreases if @sliding is some(move) { distance_to_edge(@board, move) + 1 } else { 0 }
 
     @advance()

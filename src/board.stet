@@ -95,7 +95,7 @@ pub fn Board.slide(edit self, move: Move) {
   claim terminates
 
   // It stops short only if it's a hand that has gone limp.
-  claim not can_step(self, move) or (move.piece is :hand and @body.living != (old @body).living)
+  claim has_come_to_rest(old self, move, self)
 
   loop {
     invariant move.piece is :tool(_) or @body.living == (old @body).living

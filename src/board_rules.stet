@@ -72,6 +72,11 @@ pub spec fn can_step(board: Board, move: Move) -> Bool {
   }
 }
 
+// The piece can go no further, or is a hand that has gone limp since `start`.
+pub spec fn has_come_to_rest(start: Board, move: Move, end: Board) -> Bool {
+  not can_step(end, move) or (move.piece is :hand and end.body.living != start.body.living)
+}
+
 spec fn strikes_bell(board: Board, move: Move) -> Bool {
   move.piece is :hand and any cell: Cell {
     is_under(shifted(board.hands[board.body.living], move.direction), cell)
