@@ -6,6 +6,17 @@
   its own.
 - **Must the touches be felt at the same moment?** The spec's rule only compares the last three of
   each hand, so timing doesn't count, but order does.
+- **Should a restart be undoable, and should a win's mark last?** R is one key, beside F and D, and
+  it wipes the level for good, mark and all. So trying again for par costs the win. It could be a
+  step that U undoes, and the mark could show the best win so far.
+- **Should a clue look for a way on from here?** It knows one solution. In level 1, after Right, H
+  and Up, it asks for an undo, though Down wins at once. A search would find that, but takes longer.
+- **Is "always on display" meant for any window?** Under 20 by 5 the touches may be cut off: four
+  hands need 16 by 4. Initials in place of names, and several hands to a row, would fit in less.
+- **Should the status line name every handover in a slide?** It compares the slide's start with its
+  end, so if ownership leaves a hand and comes back in one slide, it ends up saying nothing.
+- **Should undo have a limit?** It has none, and every key copies the whole history. That takes under
+  1 ms after 1,000 moves, and about 4 ms after 16,000.
 
 ## Rules that must always hold
 1. Exactly one hand is mine at any time.
@@ -25,13 +36,16 @@
 - A tie lasts until it's broken. If that leaves one match, ownership moves to it at once.
 - A tool that rests on a number is felt once, when it or the hand arrives. Only fingertips feel.
 - A hand takes up its whole block of 5 by 3 cells, and pushes nothing.
+- The bell rings when any part of the hand's leading edge is pushed at it, even if a wall or a piece
+  is in the way of the rest.
 - Tools are too light for plates. The gates all stay open while a piece is in any gateway.
 - A push that changes nothing isn't a move. After the bell, nothing slides, but undo still works.
 - A key that's pressed during a slide finishes the slide first, so speed never changes the result.
 - Each level keeps its position while another is played. Its mark shows that position, so undoing a
   win or restarting takes the mark away. A restart can't be undone.
 - A clue follows one known solution. It may ask for undos from a position that could still be won.
-- On the rules page, Q quits and any other key only closes the page.
+- On the rules page, Q quits and any other key only closes the page. A paste does nothing, and
+  nor does a key that the terminal library can't name, such as the keypad's middle one.
 - A key with Ctrl or Alt, or an arrow or Tab with Shift, makes no move and picks no piece. Ctrl-H
   is Backspace, since some terminals send that for it.
 - In a window under 80 by 24, only the touches are shown, and no move can be made.

@@ -70,6 +70,8 @@ don't rule out a panic either: indexes and sums are checked at run time.
 - Each key does what it should, at any speed, and that includes picking pieces, restarting and
   changing levels. Random typing is compared with a plain model of the game. That model also checks
   the proved rules a second way, over random play in the levels and in random rooms.
+- A slide that a key hurries along ends just where it would have if you had watched it.
+- A key that isn't in the table, such as one with Alt, does nothing to the game.
 - The screen shows the board as it is now, with just the living hand labeled `YOU` and in skin
   color.
 - Every hand's touches are on the screen during slides, over the rules page and in windows as small
