@@ -12,11 +12,11 @@
 - **Should a clue look for a way on from here?** It knows one solution. In level 1, after Right, H
   and Up, it asks for an undo, though Down wins at once. A search would find that, but takes longer.
 - **Is "always on display" meant for any window?** Under 20 by 5 the touches may be cut off: four
-  hands need 16 by 4. Initials in place of names, and several hands to a row, would fit in less.
+  hands need 15 by 4. Initials in place of names, and several hands to a row, would fit in less.
 - **Should the status line name every handover in a slide?** It compares the slide's start with its
   end, so if ownership leaves a hand and comes back in one slide, it ends up saying nothing.
-- **Should undo have a limit?** It has none, and every key copies the whole history. That takes under
-  1 ms after 1,000 moves, and about 4 ms after 16,000.
+- **Should undo have a limit?** It has none, and every key copies the whole history. That takes
+  under 1 ms after 1,000 moves, and about 4 ms after 16,000.
 
 ## Rules that must always hold
 1. Exactly one hand is mine at any time.
