@@ -68,6 +68,22 @@ test "a tie is pointed out" {
   expect screen.contains("Leo  B3 B4 B5  tie") and screen.contains("Max  B3 B4 B5  tie")
 }
 
+// The status line lies under the header and the board.
+fn status_line(screen: Str) -> Text { screen.lines()[1 + board_rows].trim() }
+
+test "a slide that passes ownership away and back says so" {
+  screen = screen_after(1, "hwdbdhsawdaswbda" + each("", "wu"))
+  expect screen.contains("Moves 12 ")
+  expect screen.contains("Ada  B3 B2 B1  YOU") and screen.contains("Leo  -- -- --")
+  expect status_line(screen) == "You pass from Ada to Leo to Ada."
+}
+
+test "a slide names a hand that was mine only on the way" {
+  screen = screen_after(11, "wdsawasahdfdwdsdwhafasd")
+  expect screen.contains("Moves 19 ")
+  expect status_line(screen) == "You pass from Leo to Max to Ada."
+}
+
 test "undo and restart bring back the first screen" {
   expect screen_after(1, each("du", "d\x7f", "dhsuu", "dhsr", "u")) == screen_after(1, "")
 }
