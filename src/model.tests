@@ -29,6 +29,16 @@ pub fn Model.slide(edit self, move: Move) {
   while @step(move) {}
 }
 
+// Returns who would be mine at the start of this slide, and then after each of its cells.
+pub fn Model.owner_at_each_cell(self, move: Move) -> List<Int> {
+  var model = copy self, owners: List<Int> = [@owner]
+  loop {
+    goes_on = model.step(move)
+    owners.push(model.owner)
+    if not goes_on { return owners }
+  }
+}
+
 // Moves the piece without looking, and puts it back if that was wrong. Returns whether it slides
 // on.
 pub fn Model.step(edit self, move: Move) -> Bool {

@@ -4,6 +4,7 @@ import ./board { Move }
 import ./body { Kind, Touch }
 import ./levels { Level }
 import ./model { Model }
+import ./plan
 import ./room { Direction }
 
 type Player { app: App, session: ui.Session }
@@ -237,6 +238,83 @@ test "every hand's touches are in view after any keys, in any window" (
     screen = player.wait(50ms)
     expect shows_every_touch(screen, player.app.attempt().board)
   }
+}
+
+// Whether this is the right status line, when no clue has been asked for. `owners` has who was mine
+// at each cell of the last move.
+fn is_right_status(line: Str, now: Model, owners: [Int]) -> Bool {
+  if now.has_rung { return line.starts_with("Ding!") }
+  if now.alike().size > 1 { return line.contains("feel just what you do") }
+  var names = owners.map(hand => hand_names[hand])
+  names.dedup()
+  line == match names {
+    [] | [_] => ""
+    [was, heir] => "{heir} tingles, and is yours. {was} goes limp."
+    else => "You pass from {names.join(" to ")}."
+  }
+}
+
+// A brush in a lane between the fingertips of four hands, which remember much the same things. In
+// the real levels, random play almost never passes ownership twice in one slide.
+fn lane_of_hands(edit rng: random.Rng) -> Board {
+  var letters = ["a", "b", "c", "d"]
+  rng.shuffle(edit letters)
+  var palms = List<Text>(), fingers = List<Text>()
+  for letter in letters {
+    gap = rng.below(5)
+    (left, right) = (".".repeat(1 + gap), ".".repeat(5 - gap))
+    palms.push(left + letter.repeat(5) + right)
+    fingers.push(left + ["12345", "54321"][rng.below(2)] + right)
+  }
+
+  (upper, lower) = (palms[0] + palms[1], palms[2] + palms[3])
+  lane = "B" + ".".repeat(upper.size - 1)
+  rows = [upper, upper, fingers[0] + fingers[1], lane, fingers[2] + fingers[3], lower, lower]
+  memories = ["B1 B2 B3", "B3 B2 B1", "B3 B4 B5", "B5 B4 B3", "B2 B3 B4", "B4 B3 B2"]
+  plan.read(rows.join("\n"), List.filled_by(4, _ => memories[rng.below(memories.size)]))
+}
+
+const sweeps: List<Direction> = [:right, :left, :right, :left, :right, :left]
+
+test "the status line names each owner so far, at every cell and after every undo" (seed: u64) {
+  set_time_limit(120s)
+  var rng = random.new(seed), player = Player.new(1)
+  player.app.attempt() = Attempt.new(lane_of_hands(edit rng))
+  var lines = List<Text>()
+  for direction in sweeps {
+    lines.push(status_line(player.look()))
+    var model = Model.of(player.app.attempt().board)
+    move = Move { piece: :tool(0), direction }
+    owners = model.owner_at_each_cell(move)
+    player.app.attempt().push(direction)
+    for cell in 1..owners.size {
+      _ = model.step(move)
+      expect is_right_status(status(player.app).text, model, owners[..=cell])
+      player.app.attempt().advance()
+    }
+
+    // The line fits on the screen, and pushing the brush at the wall leaves it there.
+    expect is_right_status(status_line(player.press(slide_key(direction))), model, owners)
+  }
+
+  for line in reverse lines { expect status_line(player.press("u")) == line }
+}
+
+test "slides along those lanes pass ownership many times, and back to where it was" {
+  var rng = random.new(1), handovers = Set<Int>(), has_come_back = false
+  for _ in 0..100 {
+    var model = Model.of(lane_of_hands(edit rng))
+    for direction in sweeps {
+      move = Move { piece: :tool(0), direction }
+      var owners = model.owner_at_each_cell(move)
+      owners.dedup()
+      handovers.add(owners.size - 1)
+      if owners[1..].last() == owners[0] { has_come_back = true }
+      model.slide(move)
+    }
+  }
+
+  expect (every count in 0..=4 { handovers.has(count) }) and has_come_back
 }
 
 // One level of a plain model of the game's keys. It keeps every position, with the piece that left
