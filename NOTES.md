@@ -13,8 +13,6 @@
   and Up, it asks for an undo, though Down wins at once. A search would find that, but takes longer.
 - **Is "always on display" meant for any window?** Under 20 by 5 the touches may be cut off: four
   hands need 15 by 4. Initials in place of names, and several hands to a row, would fit in less.
-- **Should the status line name every handover in a slide?** It compares the slide's start with its
-  end, so if ownership leaves a hand and comes back in one slide, it ends up saying nothing.
 - **Should undo have a limit?** It has none, and every key copies the whole history. That takes
   under 1 ms after 1,000 moves, and about 4 ms after 16,000.
 
@@ -27,6 +25,7 @@
 5. Nothing slides through a barrier that should stop it, or through another piece.
 6. Every level can be won, and none without changing hands.
 7. Undo puts everything back exactly as it was, so I'm never stuck.
+8. Every hand that was mine during the last slide is named when the status line tells of a handover.
 
 ## Other rules
 - Hands with fewer than three touches never match.
@@ -40,6 +39,9 @@
   is in the way of the rest.
 - Tools are too light for plates. The gates all stay open while a piece is in any gateway.
 - A push that changes nothing isn't a move. After the bell, nothing slides, but undo still works.
+- The status line tells of a win, or else a clue, or else a tie, or else the last move's handovers
+  so far. For two or more it names each owner in order: `You pass from Ada to Leo to Ada.` After an
+  undo, it tells of the move that is now the last.
 - A key that's pressed during a slide finishes the slide first, so speed never changes the result.
 - Each level keeps its position while another is played. Its mark shows that position, so undoing a
   win or restarting takes the mark away. A restart can't be undone.

@@ -3,12 +3,14 @@ import ./board { Board, Move, Piece, distance_to_edge, has_come_to_rest }
 import ./body { Kind }
 import ./room { Direction }
 
-// A move, and the board as it was before it.
-pub data Turn { before: Board, move: Move }
+// A move, with the board and the attempt's `heirs` as they were before it.
+pub data Turn { before: Board, heirs_before: List<Size>, move: Move }
 
 pub type Attempt {
   pub readonly board: Board,
   pub readonly turns: List<Turn> = [],
+  // The hands that ownership has passed to during the last turn, in order.
+  pub readonly heirs: List<Size> = [],
   pub readonly selected: Piece = :tool(0),
   // The last turn's slide is played one cell at a time, so that the player can watch it.
   pub readonly sliding: Move? = none,
@@ -35,7 +37,12 @@ spec fn first_board(attempt: Attempt) -> Board {
 
 // Picking a piece changes nothing but which piece is held.
 spec fn is_same_play(before: Attempt, after: Attempt) -> Bool {
-  after.board == before.board and after.turns == before.turns and after.sliding == before.sliding
+  after == Attempt { ..before, selected: after.selected }
+}
+
+// The hand that a step of one cell has made mine, if there is one.
+spec fn heirs_of_step(before: Board, after: Board) -> [Size] {
+  if after.body.living == before.body.living { [] } else { [after.body.living] }
 }
 
 pub fn Attempt.new(take board: Board) -> Attempt {
@@ -82,22 +89,28 @@ pub fn Attempt.push(edit self, direction: Direction) {
 
   // Whenever the board changes, the one before it is kept for undo.
   claim if @board == old @board {
-    @turns == old @turns and @sliding is none
+    @turns == old @turns and @heirs == old @heirs and @sliding is none
   } else {
-    @turns == old @turns + [Turn { before: old @board, move: Move { piece: @selected, direction } }]
+    @turns
+        == old @turns + [
+          Turn {
+            before: old @board,
+            heirs_before: old @heirs,
+            move: Move { piece: @selected, direction },
+          },
+        ]
+      and @heirs == heirs_of_step(old @board, @board)
   }
 
   // The piece that's held is the one that slides, the way that it was pushed.
   claim (@board, @sliding) == after_step(old @board, Move { piece: old @selected, direction })
 
   move = Move { piece: @selected, direction }
-  @turns.push(Turn { before: @board, move })
+  @turns.push(Turn { before: @board, heirs_before: @heirs, move })
+  @heirs = []
   @sliding = move
   @advance()
-  if @board == @turns[@turns.size - 1].before {
-    @sliding = none
-    _ = @turns.pop()
-  }
+  if @board == @turns[@turns.size - 1].before { @undo() }
 }
 
 // Plays one more cell of the slide, if there is one.
@@ -111,10 +124,14 @@ pub fn Attempt.advance(edit self) {
     self == old self
   }
 
+  // Every handover is recorded, however many a slide has, and nothing else is.
+  claim @heirs == old @heirs + heirs_of_step(old @board, @board)
+
   move = @sliding else return
   body_before = @board.body
   if not @board.step(move) { @sliding = none }
   @has_just_felt = @board.body != body_before
+  if @board.body.living != body_before.living { @heirs.push(@board.body.living) }
 }
 
 pub fn Attempt.finish_slide(edit self) {
@@ -144,13 +161,21 @@ pub fn Attempt.finish_slide(edit self) {
 pub fn Attempt.undo(edit self) {
   // The board is back as it was before the last move, touches and all.
   claim if (old @turns).last() is some(turn) {
-    @board == turn.before and @turns + [turn] == old @turns and @sliding is none
+    @board == turn.before
+      and @heirs == turn.heirs_before
+      and @turns + [turn] == old @turns
+      and @sliding is none
   } else {
     self == old self
   }
 
   turn = @turns.pop() else return
-  self = Attempt { board: turn.before, turns: @turns, selected: turn.move.piece }
+  self = Attempt {
+    board: turn.before,
+    turns: @turns,
+    heirs: turn.heirs_before,
+    selected: turn.move.piece,
+  }
 }
 
 // For claims, which can't call `Board.step` themselves. Returns the board one cell later, and the

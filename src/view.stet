@@ -233,9 +233,12 @@ fn piece_name(board: Board, piece: Piece) -> Text {
 
 fn handover_news(attempt: Attempt) -> Text {
   turn = attempt.turns.last() else return ""
-  (was, now) = (turn.before.body.living, attempt.board.body.living)
-  if was == now { return "" }
-  "{hand_names[now]} tingles, and is yours. {hand_names[was]} goes limp."
+  was = hand_names[turn.before.body.living]
+  match attempt.heirs.map(hand => hand_names[hand]) {
+    [] => ""
+    [heir] => "{heir} tingles, and is yours. {was} goes limp."
+    heirs => "You pass from {was} to {heirs.join(" to ")}."
+  }
 }
 
 fn key_line(keys_and_uses: [(Str, Str)]) {
