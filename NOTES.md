@@ -1,20 +1,10 @@
 # Notes
 
 ## Open questions
-- **Does a hand that goes limp keep its touches?** The spec doesn't say. If it did, it would match
-  the new hand, and ownership would bounce straight back. So it forgets them, and the new hand keeps
-  its own.
-- **Must the touches be felt at the same moment?** The spec's rule only compares the last three of
-  each hand, so timing doesn't count, but order does.
-- **Should a restart be undoable, and should a win's mark last?** R is one key, beside F and D, and
-  it wipes the level for good, mark and all. So trying again for par costs the win. It could be a
-  step that U undoes, and the mark could show the best win so far.
 - **Should a clue look for a way on from here?** It knows one solution. In level 1, after Right, H
   and Up, it asks for an undo, though Down wins at once. A search would find that, but takes longer.
-- **Is "always on display" meant for any window?** Under 20 by 5 the touches may be cut off: four
-  hands need 15 by 4. Initials in place of names, and several hands to a row, would fit in less.
-- **Should undo have a limit?** It has none, and every key copies the whole history. That takes
-  under 1 ms after 1,000 moves, and about 4 ms after 16,000.
+- **Should "Every bell has rung" be said on a board whose bell hasn't?** It's part of the `Ding!`
+  line, so a level that's been restarted doesn't say it, even when all the levels have marks.
 
 ## Rules that must always hold
 1. Exactly one hand is mine at any time.
@@ -24,10 +14,20 @@
 4. A limp hand never moves, and only my living hand rings the bell.
 5. Nothing slides through a barrier that should stop it, or through another piece.
 6. Every level can be won, and none without changing hands.
-7. Undo puts everything back exactly as it was, so I'm never stuck.
+7. Pressing U often enough takes back every move and every restart, in order, each exactly, so I'm
+   never stuck.
 8. Every hand that was mine during the last slide is named when the status line tells of a handover.
+9. A mark never goes down, and shows only a win that I really made.
 
 ## Other rules
+The owner has decided these five:
+- A hand that goes limp forgets its touches. The new hand keeps its own.
+- Matching goes by order, not by timing.
+- A window under 20 by 5 may cut the touches off.
+- Undo has no limit.
+- A level may be won in ways that its lesson doesn't suggest.
+
+The rest:
 - Hands with fewer than three touches never match.
 - Ownership is decided after each cell of a slide. A tool slides on after it has moved ownership.
 - All the touches of one cell's step land before ownership is decided. If one hand gets several,
@@ -43,8 +43,16 @@
   so far. For two or more it names each owner in order: `You pass from Ada to Leo to Ada.` After an
   undo, it tells of the move that is now the last.
 - A key that's pressed during a slide finishes the slide first, so speed never changes the result.
-- Each level keeps its position while another is played. Its mark shows that position, so undoing a
-  win or restarting takes the mark away. A restart can't be undone.
+- Each level keeps its position and its history while another is played.
+- R shows the level's start, with Moves 0 and the first tool held. At Moves 0 it adds no step to
+  undo. Moves, par, clues and the status line count only the moves since the latest restart that
+  hasn't been undone.
+- U at Moves 0 takes back that restart. The board, touches, owner, move count and held piece are as
+  they were when R was pressed, with any slide finished.
+- A level's mark shows its best win since the program started, however soon the next key came. The
+  `Ding!` line describes the win on the board, so it says "which is par" only if that one was.
+- Enter acts only when the bell on the board has rung, and goes to the next level that has no mark.
+  When all have marks, it stays put, and the `Ding!` line says that every bell has rung.
 - A clue follows one known solution. It may ask for undos from a position that could still be won.
 - On the rules page, Q quits and any other key only closes the page. A paste does nothing, and
   nor does a key that the terminal library can't name, such as the keypad's middle one.
