@@ -31,13 +31,14 @@ It needs a UTF-8 terminal of at least 80 by 24. It saves nothing, and every leve
 - Only tools pass a grille `┼┼`. Gates `╬╬` are open while any hand lies on a plate `()`.
 - Slide your living hand into the bell `▟▙` to win. Par is the fewest moves that can do it. The top
   line marks a win with `+`, or with `*` if it was in par.
+- A restart loses nothing. At Moves 0, U takes it back, and further undos go on back from there.
 
 | Key | What it does |
 |-|-|
 | Arrows, or W A S D | Slide the piece that you hold |
 | Tab or Space | Hold the next piece |
 | H, B, F, I | Hold your hand, a brush, a feather or an ice cube |
-| U or Backspace, R | Undo a move, restart the level |
+| U or Backspace, R | Undo a move or a restart, restart the level |
 | N, P, Enter | Next level, previous level, go on after a win |
 | C, ?, Q | Show a clue, show the rules, quit |
 

@@ -20,8 +20,6 @@ pub fn App.level(self) -> read Level { levels.all[@level_index] }
 
 pub fn App.attempt(self) -> edit Attempt { @attempts[@level_index] }
 
-pub fn App.restart(edit self) { @attempts[@level_index] = Attempt.new(@level().start()) }
-
 // The levels form a ring, so the first comes after the last.
 pub fn App.move_by_levels(edit self, count: Int) {
   @level_index = (@level_index + count).floor_mod(levels.all.size)

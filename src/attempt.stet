@@ -1,4 +1,4 @@
-// One try at a level: the piece that's picked up, the slide under way, and the moves to undo.
+// The play of one level: the piece that's picked up, the slide under way, and the steps to undo.
 import ./board { Board, Move, Piece, distance_to_edge, has_come_to_rest }
 import ./body { Kind }
 import ./room { Direction }
@@ -6,9 +6,15 @@ import ./room { Direction }
 // A move, with the board and the attempt's `heirs` as they were before it.
 pub data Turn { before: Board, heirs_before: List<Size>, move: Move }
 
+// The play that a restart set aside, so that undo can bring it back.
+data Restart { board: Board, turns: List<Turn>, heirs: List<Size>, selected: Piece }
+
 pub type Attempt {
   pub readonly board: Board,
+  // The moves since the last of `restarts`.
   pub readonly turns: List<Turn> = [],
+  // Every key copies the game's state, so these are frozen to make that cheap.
+  restarts: List<Frozen<Restart>> = [],
   // The hands that ownership has passed to during the last turn, in order.
   pub readonly heirs: List<Size> = [],
   pub readonly selected: Piece = :tool(0),
@@ -22,6 +28,9 @@ pub type Attempt {
 
   // Whatever is done, undoing every move leads back to where the attempt began.
   claim every method { first_board(self) == first_board(old self) }
+  claim every restart in @restarts {
+    restart.turns.first() is some(turn) and turn.before == first_board(self)
+  }
 
   // The board never changes behind undo's back, and an earlier turn is never rewritten.
   claim every method {
@@ -31,8 +40,22 @@ pub type Attempt {
     @turns.is_prefix_of(old @turns) or (old @turns).is_prefix_of(@turns)
   }
 
+  // Only restart and undo take anything out of the history.
+  claim every method except [restart, undo] {
+    (old @turns).is_prefix_of(@turns) and @restarts == old @restarts
+  }
+
 spec fn first_board(attempt: Attempt) -> Board {
   if attempt.turns.first() is some(turn) { turn.before } else { attempt.board }
+}
+
+// Whether the attempt is at rest, and just as it was when this restart set it aside.
+spec fn is_as_at(restart: Restart, attempt: Attempt) -> Bool {
+  attempt.board == restart.board
+    and attempt.turns == restart.turns
+    and attempt.heirs == restart.heirs
+    and attempt.selected == restart.selected
+    and attempt.sliding is none
 }
 
 // Picking a piece changes nothing but which piece is held.
@@ -158,23 +181,60 @@ pub fn Attempt.finish_slide(edit self) {
   }
 }
 
+// Goes back to the level's start, as a step that can be undone.
+pub fn Attempt.restart(edit self) {
+  require @sliding is none
+  claim @board == first_board(old self) and @turns.is_empty() and @selected == :tool(0)
+
+  // It keeps what it sets aside. With no moves to set aside, it adds no step.
+  claim if (old @turns).is_empty() {
+    @restarts == old @restarts
+  } else {
+    @restarts.last() is some(restart)
+      and @restarts == old @restarts + [restart]
+      and is_as_at(restart.value, old self)
+  }
+
+  if not @turns.is_empty() {
+    @restarts.push(Frozen.of(Restart {
+      board: @board,
+      turns: @turns,
+      heirs: @heirs,
+      selected: @selected,
+    }))
+
+    @board = @turns[0].before
+  }
+
+  self = Attempt { board: @board, restarts: @restarts }
+}
+
+// Takes back the last move, or the last restart if there's been no move since.
 pub fn Attempt.undo(edit self) {
-  // The board is back as it was before the last move, touches and all.
+  // The board is back as it was before that step, touches and all, and just that step is gone.
   claim if (old @turns).last() is some(turn) {
     @board == turn.before
       and @heirs == turn.heirs_before
       and @turns + [turn] == old @turns
+      and @restarts == old @restarts
       and @sliding is none
+  } else if (old @restarts).last() is some(restart) {
+    is_as_at(restart.value, self) and @restarts + [restart] == old @restarts
   } else {
     self == old self
   }
 
-  turn = @turns.pop() else return
-  self = Attempt {
-    board: turn.before,
-    turns: @turns,
-    heirs: turn.heirs_before,
-    selected: turn.move.piece,
+  if @turns.pop() is some(turn) {
+    @board = turn.before
+    @heirs = turn.heirs_before
+    @selected = turn.move.piece
+    @sliding = none
+    @has_just_felt = false
+  } else if @restarts.pop() is some(restart) {
+    @board = restart.board
+    @turns = restart.turns
+    @heirs = restart.heirs
+    @selected = restart.selected
   }
 }
 

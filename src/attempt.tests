@@ -55,3 +55,30 @@ test "any moves can be undone, back to the start" (level: u8, pushes: List<(Bool
   while not attempt.turns.is_empty() { attempt.undo() }
   expect attempt.board == start and attempt.sliding is none
 }
+
+type Action = push(Direction) | select_next | restart
+
+test "undo takes back every move and every restart, in order" (level: u8, actions: List<Action>) {
+  var attempt = Attempt.new(levels.all[level % levels.all.size].start())
+  var before_steps = List<Attempt>()
+  for action in actions {
+    before = attempt
+    match action {
+      :push(direction) => attempt.push(direction)
+      :select_next => attempt.select_next()
+      :restart => attempt.restart()
+    }
+
+    attempt.finish_slide()
+    if attempt.turns.size != before.turns.size { before_steps.push(before) }
+  }
+
+  for before in reverse before_steps {
+    attempt.undo()
+    expect attempt == before
+  }
+
+  at_start = attempt
+  attempt.undo()
+  expect attempt == at_start
+}

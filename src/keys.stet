@@ -72,7 +72,7 @@ fn obey(edit app: App, command: Command) {
     :hold_hand => app.attempt().select_hand()
     :hold_tool(kind) => app.attempt().select_kind(kind)
     :undo => app.attempt().undo()
-    :restart => app.restart()
+    :restart => app.attempt().restart()
     :change_level(count) => app.move_by_levels(count)
     :carry_on => app.carry_on()
     :ask(help) => app.help = help

@@ -73,7 +73,7 @@ test "a tie is pointed out" {
 fn status_line(screen: Str) -> Text { screen.lines()[1 + board_rows].trim() }
 
 test "a slide that passes ownership away and back says so" {
-  screen = screen_after(1, "hwdbdhsawdaswbda" + each("", "wu"))
+  screen = screen_after(1, "hwdbdhsawdaswbda" + each("", "wu", "ru"))
   expect screen.contains("Moves 12 ")
   expect screen.contains("Ada  B3 B2 B1  YOU") and screen.contains("Leo  -- -- --")
   expect status_line(screen) == "You pass from Ada to Leo to Ada."
@@ -87,6 +87,37 @@ test "a slide names a hand that was mine only on the way" {
 
 test "undo and restart bring back the first screen" {
   expect screen_after(1, each("du", "d\x7f", "dhsuu", "dhsr", "u")) == screen_after(1, "")
+}
+
+test "one U takes back a restart, however often R was pressed" {
+  expect screen_after(1, "dharrr") == screen_after(1, "")
+  expect screen_after(1, "dharrrc").contains("Clue: slide the brush right.")
+
+  back = screen_after(1, "dharrru")
+  expect back == screen_after(1, "dha")
+  expect back.contains("Moves 2 ") and back.contains("> H  your hand")
+  expect back.contains("Leo  B3 B4 B5  YOU")
+  expect screen_after(1, each("dharrruuu", "dharrruuuu")) == screen_after(1, "")
+}
+
+test "undo goes on back through earlier restarts" {
+  var player = Player.new(1)
+  _ = player.press("drsr")
+  for earlier in ["s", "", "d", ""] { expect player.press("u") == screen_after(1, earlier) }
+}
+
+test "undoing a restart brings back the piece that was held when R was pressed" {
+  expect screen_after(1, "dhr" + each("u", "bu", "hru", "suu")) == screen_after(1, "dh")
+  expect screen_after(1, "hr") == screen_after(1, "")
+}
+
+test "a clue never counts the moves before a restart" {
+  expect screen_after(1, "drsc") == screen_after(1, "sc")
+}
+
+test "each level keeps its own restarts" {
+  expect screen_after(1, "drnu") == screen_after(2, "")
+  expect screen_after(1, "drndrpu") == screen_after(1, "d")
 }
 
 test "Caps Lock makes no difference" { expect screen_after(1, "DHS") == screen_after(1, "dhs") }
@@ -317,9 +348,11 @@ test "slides along those lanes pass ownership many times, and back to where it w
   expect (every count in 0..=4 { handovers.has(count) }) and has_come_back
 }
 
-// One level of a plain model of the game's keys. It keeps every position, with the piece that left
-// it.
-type PlainLevel { now: Model, past: List<(Model, Piece)> = [], held: Piece = :tool(0) }
+// A move, or a restart if it has no direction, with the position and the piece held just before it.
+type PlainStep { before: Model, held: Piece, direction: Direction? }
+
+// One level of a plain model of the game's keys. It keeps every step in one list.
+type PlainLevel { now: Model, past: List<PlainStep> = [], held: Piece = :tool(0) }
 
 type PlainGame { levels: List<PlainLevel>, at: Int, shows_rules: Bool = false }
 
@@ -328,7 +361,20 @@ fn plain_level(index: Int) -> PlainLevel { PlainLevel { now: Model.of(levels.all
 fn PlainLevel.slide(edit self, direction: Direction) {
   before = @now
   @now.slide(Move { piece: @held, direction })
-  if @now != before { @past.push((before, @held)) }
+  if @now != before { @past.push(PlainStep { before, held: @held, direction }) }
+}
+
+// The moves since the latest restart.
+fn PlainLevel.moves(self) -> [PlainStep] {
+  restart_at = @past.find_last_where(step => step.direction is none) else return @past
+  @past[restart_at + 1..]
+}
+
+// Who was mine at each cell of the last of those moves.
+fn PlainLevel.last_owners(self) -> List<Int> {
+  step = @moves().last() else return []
+  direction = step.direction else panic("a restart isn't a move")
+  step.before.owner_at_each_cell(Move { piece: step.held, direction })
 }
 
 // Holds the first piece after the one that's held that's of this kind, or of any if it's none.
@@ -356,11 +402,18 @@ fn PlainGame.press(edit self, key: Char, has_room: Bool) {
     'b' => level.hold_next(:brush)
     'f' => level.hold_next(:feather)
     'i' => level.hold_next(:ice)
-    'u' => if level.past.pop() is some((before, piece)) {
-      level.now = before
-      level.held = piece
+    'u' => if level.past.pop() is some(step) {
+      level.now = step.before
+      level.held = step.held
     }
-    'r' => level = plain_level(@at)
+    'r' => {
+      if not level.moves().is_empty() {
+        level.past.push(PlainStep { before: level.now, held: level.held, direction: none })
+      }
+
+      level.now = plain_level(@at).now
+      level.held = :tool(0)
+    }
     'n' => @at = (@at + 1) % @levels.size
     'p' => @at = (@at + @levels.size - 1) % @levels.size
     '\r' => for _ in 0..@levels.size {
@@ -377,7 +430,7 @@ test "any keys, at any speed, do just what they do in a plain game" (seed: u64) 
   var rng = random.new(seed)
   index = rng.below(levels.all.size)
   solution = winning_keys(levels.all[index]).char_list()
-  choosable = "wasdwasdwasd\t\thhbfiuuuurnp\rc?x".char_list()
+  choosable = "wasdwasdwasd\t\thhbfiuuuuurrnp\rc?x".char_list()
   known = solution[..min(rng.below(2 * solution.size), solution.size)]
   typed = known + List.filled_by(25, _ => choosable[rng.below(choosable.size)])
 
@@ -395,11 +448,15 @@ test "any keys, at any speed, do just what they do in a plain game" (seed: u64) 
     level = game.levels[game.at]
     expect player.app.level_index == game.at and settled.selected == level.held
     expect Model.of(settled.board) == level.now
-    expect settled.turns.map(turn => (Model.of(turn.before), turn.move.piece)) == level.past
+    expect settled.turns.map(turn => (Model.of(turn.before), turn.move.piece))
+      == level.moves().map(step => (step.before, step.held))
     expect shows_every_touch(screen, player.app.attempt().board)
     if not has_room { continue }
-    expect screen.contains("Moves {level.past.size} ")
+    expect screen.contains("Moves {level.moves().size} ")
     expect screen.contains("Press a key to go back") == game.shows_rules
     expect game.shows_rules or shows_board(screen, player.app.attempt())
+    if player.app.attempt().sliding is none and player.app.help != :clue {
+      expect is_right_status(status_line(screen), level.now, level.last_owners())
+    }
   }
 }
