@@ -30,7 +30,8 @@ It needs a UTF-8 terminal of at least 80 by 24. It saves nothing, and every leve
   The old hand goes limp where it is, even in the middle of a slide, and forgets its touches.
 - Only tools pass a grille `┼┼`. Gates `╬╬` are open while any hand lies on a plate `()`.
 - Slide your living hand into the bell `▟▙` to win. Par is the fewest moves that can do it. The top
-  line marks a win with `+`, or with `*` if it was in par.
+  line marks each level's best win with `+`, or with `*` if it was in par. No undo, restart or worse
+  win lowers a mark, and it lasts until you quit.
 - A restart loses nothing. At Moves 0, U takes it back, and further undos go on back from there.
 
 | Key | What it does |
@@ -39,7 +40,7 @@ It needs a UTF-8 terminal of at least 80 by 24. It saves nothing, and every leve
 | Tab or Space | Hold the next piece |
 | H, B, F, I | Hold your hand, a brush, a feather or an ice cube |
 | U or Backspace, R | Undo a move or a restart, restart the level |
-| N, P, Enter | Next level, previous level, go on after a win |
+| N, P, Enter | Next level, previous level, go on from a win to the next level with no mark |
 | C, ?, Q | Show a clue, show the rules, quit |
 
 ## What's proved

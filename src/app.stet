@@ -25,15 +25,18 @@ pub fn App.move_by_levels(edit self, count: Int) {
   @level_index = (@level_index + count).floor_mod(levels.all.size)
 }
 
-// Goes on from a level that's won to the next that isn't, if there is one.
+// Goes on from a bell that has rung to the next level that's never been won, if there is one.
 pub fn App.carry_on(edit self) {
-  if @is_finished() { return }
-  while @attempt().board.has_rung { @move_by_levels(1) }
+  if not @attempt().board.has_rung or @is_finished() { return }
+  while @attempt().best_win is not none { @move_by_levels(1) }
 }
 
-pub fn App.is_finished(self) -> Bool { @attempts.all(each_attempt => each_attempt.board.has_rung) }
+pub fn App.is_finished(self) -> Bool {
+  @attempts.all(each_attempt => each_attempt.best_win is not none)
+}
 
+// Goes by the level's best win, whatever is on its board now.
 pub fn App.standing(self, index: Size) -> Standing {
-  if not @attempts[index].board.has_rung { return :unsolved }
-  if @attempts[index].turns.size <= levels.all[index].par() { :solved_in_par } else { :solved }
+  moves = @attempts[index].best_win else return :unsolved
+  if moves <= levels.all[index].par() { :solved_in_par } else { :solved }
 }

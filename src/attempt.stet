@@ -1,4 +1,5 @@
-// The play of one level: the piece that's picked up, the slide under way, and the steps to undo.
+// The play of one level: the piece that's picked up, the slide under way, the steps to undo, and
+// the best win so far.
 import ./board { Board, Move, Piece, distance_to_edge, has_come_to_rest }
 import ./body { Kind }
 import ./room { Direction }
@@ -22,6 +23,8 @@ pub type Attempt {
   pub readonly sliding: Move? = none,
   // Whether anything was felt at the last step.
   pub readonly has_just_felt: Bool = false,
+  // The fewest moves that have rung the bell.
+  pub readonly best_win: Size? = none,
 }
   // A slide under way can always be undone.
   claim if @sliding is some(move) { @turns.last() is some(turn) and turn.move == move }
@@ -44,6 +47,25 @@ pub type Attempt {
   claim every method except [restart, undo] {
     (old @turns).is_prefix_of(@turns) and @restarts == old @restarts
   }
+
+  // A win counts from the moment that it's on the board, and nothing but a better one replaces it.
+  claim every method except [restart, undo] {
+    if @board.has_rung and not (old @board).has_rung { has_won_within(@turns.size, self) }
+  }
+  claim every method {
+    if old @best_win is some(moves) { has_won_within(moves, self) }
+  }
+
+  // Only a win that's really made counts.
+  claim every method {
+    if @best_win != old @best_win {
+      @board.has_rung and not (old @board).has_rung and @best_win == @turns.size
+    }
+  }
+
+spec fn has_won_within(moves: Size, attempt: Attempt) -> Bool {
+  attempt.best_win is some(best) and best <= moves
+}
 
 spec fn first_board(attempt: Attempt) -> Board {
   if attempt.turns.first() is some(turn) { turn.before } else { attempt.board }
@@ -70,7 +92,7 @@ spec fn heirs_of_step(before: Board, after: Board) -> [Size] {
 
 pub fn Attempt.new(take board: Board) -> Attempt {
   require not board.tools.is_empty()
-  claim result.board == board and result.turns.is_empty()
+  claim result.board == board and result.turns.is_empty() and result.best_win is none
 
   Attempt { board }
 }
@@ -152,9 +174,11 @@ pub fn Attempt.advance(edit self) {
 
   move = @sliding else return
   body_before = @board.body
+  had_rung = @board.has_rung
   if not @board.step(move) { @sliding = none }
   @has_just_felt = @board.body != body_before
   if @board.body.living != body_before.living { @heirs.push(@board.body.living) }
+  if @board.has_rung and not had_rung { @best_win = min(@best_win else @turns.size, @turns.size) }
 }
 
 pub fn Attempt.finish_slide(edit self) {
@@ -206,7 +230,7 @@ pub fn Attempt.restart(edit self) {
     @board = @turns[0].before
   }
 
-  self = Attempt { board: @board, restarts: @restarts }
+  self = Attempt { board: @board, restarts: @restarts, best_win: @best_win }
 }
 
 // Takes back the last move, or the last restart if there's been no move since.

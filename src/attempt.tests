@@ -73,9 +73,10 @@ test "undo takes back every move and every restart, in order" (level: u8, action
     if attempt.turns.size != before.turns.size { before_steps.push(before) }
   }
 
+  best_win = attempt.best_win
   for before in reverse before_steps {
     attempt.undo()
-    expect attempt == before
+    expect attempt == Attempt { ..before, best_win }
   }
 
   at_start = attempt

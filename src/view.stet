@@ -203,15 +203,15 @@ fn status(app: App) -> Run {
 }
 
 fn victory_news(app: App) -> Text {
-  moves = app.attempt().turns.size.with_noun("move", "moves")
-  praise = if app.standing(app.level_index) is :solved_in_par { ", which is par" } else { "" }
+  moves = app.attempt().turns.size
+  praise = if moves <= app.level().par() { ", which is par" } else { "" }
   next = if app.is_finished() {
     "Every bell has rung. Give yourself a hand!"
   } else {
     "Press Enter to go on."
   }
 
-  "Ding! {moves}{praise}. {next}"
+  "Ding! {moves.with_noun("move", "moves")}{praise}. {next}"
 }
 
 fn clue_text(app: App) -> Text {

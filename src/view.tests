@@ -69,6 +69,9 @@ test "a tie is pointed out" {
   expect screen.contains("Leo  B3 B4 B5  tie") and screen.contains("Max  B3 B4 B5  tie")
 }
 
+// The levels' marks come just before the count of moves.
+fn marks(screen: Str) -> Text { screen.cut_text("   Moves ").0.cut_last(' ').1 else "" }
+
 // The status line lies under the header and the board.
 fn status_line(screen: Str) -> Text { screen.lines()[1 + board_rows].trim() }
 
@@ -86,7 +89,12 @@ test "a slide names a hand that was mine only on the way" {
 }
 
 test "undo and restart bring back the first screen" {
-  expect screen_after(1, each("du", "d\x7f", "dhsuu", "dhsr", "u")) == screen_after(1, "")
+  expect screen_after(1, each("du", "d\x7f", "dhauu", "dhar", "u")) == screen_after(1, "")
+}
+
+test "after a win, they bring it back with the win's mark, however soon they come" {
+  marked = screen_after(1, "").replace("············   Moves 0", "*···········   Moves 0")
+  expect screen_after(1, each("dhsuu", "dhsr")) == marked and marks(marked) == "*···········"
 }
 
 test "one U takes back a restart, however often R was pressed" {
@@ -148,6 +156,36 @@ test "a win in more than par gets a lesser mark" {
   expect screen.contains("+···········   Moves 3  Par 2") and screen.contains("Ding! 3 moves. ")
 }
 
+test "a mark shows the best win, and the status line the one on the board" {
+  var player = Player.new(1)
+  expect player.press("dhadsa").contains("+···········   Moves 5 ")
+  expect player.press("r").contains("+···········   Moves 0 ")
+
+  in_par = player.press("dhs")
+  expect status_line(in_par) == "Ding! 2 moves, which is par. Press Enter to go on."
+  expect marks(in_par) == "*···········"
+
+  first_win = player.press("uuu")
+  expect status_line(first_win) == "Ding! 5 moves. Press Enter to go on."
+  expect marks(first_win) == "*···········"
+}
+
+test "a worse win doesn't lower a mark" {
+  screen = screen_after(1, "dhs" + each("rdhws", "uws"))
+  expect status_line(screen) == "Ding! 3 moves. Press Enter to go on."
+  expect marks(screen) == "*···········"
+}
+
+test "Enter skips a level that has a mark, and does nothing on one whose bell is still" {
+  var player = Player.new(2)
+  expect player.press("dafdhwd").contains("which is par")
+  expect player.press("rpdhs\r").contains("   3. ")
+
+  restarted = player.press("p")
+  expect restarted.contains("2. Mirror image") and restarted.contains("**··········   Moves 0 ")
+  expect player.press("\r") == restarted
+}
+
 table slide_key(direction: Direction) -> Str {
   :up    => "w"
   :down  => "s"
@@ -168,6 +206,19 @@ fn winning_keys(level: Level) -> Text {
 test "the whole game can be played through" {
   screen = screen_after(1, levels.all.map(level => winning_keys(level) + "\r").join(""))
   expect screen.contains("************") and screen.contains("Give yourself a hand!")
+}
+
+test "every bell has rung once all the levels have marks, even if they've been restarted" {
+  var player = Player.new(1)
+  for level in levels.all[..levels.all.size - 1] {
+    expect status_line(player.press(winning_keys(level))).ends_with("Press Enter to go on.")
+    _ = player.press("rn")
+  }
+
+  screen = player.press(winning_keys(levels.all[levels.all.size - 1]))
+  expect marks(screen) == "************"
+  expect status_line(screen).ends_with("Every bell has rung. Give yourself a hand!")
+  expect player.press("\r") == screen
 }
 
 test "a clue names the next move, or the way back, until the next key" {
@@ -351,8 +402,14 @@ test "slides along those lanes pass ownership many times, and back to where it w
 // A move, or a restart if it has no direction, with the position and the piece held just before it.
 type PlainStep { before: Model, held: Piece, direction: Direction? }
 
-// One level of a plain model of the game's keys. It keeps every step in one list.
-type PlainLevel { now: Model, past: List<PlainStep> = [], held: Piece = :tool(0) }
+// One level of a plain model of the game's keys. It keeps every step in one list, and the number
+// of moves of every win in another.
+type PlainLevel {
+  now: Model,
+  past: List<PlainStep> = [],
+  held: Piece = :tool(0),
+  wins: List<Int> = [],
+}
 
 type PlainGame { levels: List<PlainLevel>, at: Int, shows_rules: Bool = false }
 
@@ -362,6 +419,7 @@ fn PlainLevel.slide(edit self, direction: Direction) {
   before = @now
   @now.slide(Move { piece: @held, direction })
   if @now != before { @past.push(PlainStep { before, held: @held, direction }) }
+  if @now.has_rung and not before.has_rung { @wins.push(@moves().size) }
 }
 
 // The moves since the latest restart.
@@ -387,6 +445,20 @@ fn PlainLevel.hold_next(edit self, kind: Kind?) {
       return
     }
   }
+}
+
+fn PlainGame.new(at: Int) -> PlainGame {
+  PlainGame { levels: List.filled_by(levels.all.size, index => plain_level(index)), at }
+}
+
+fn PlainGame.marks(self) -> Text {
+  var text = ""
+  for at, level in @levels {
+    is_in_par = level.wins.has(levels.all[at].par())
+    text.add(if is_in_par { "*" } else if level.wins.is_empty() { "·" } else { "+" })
+  }
+
+  text
 }
 
 fn PlainGame.press(edit self, key: Char, has_room: Bool) {
@@ -416,8 +488,10 @@ fn PlainGame.press(edit self, key: Char, has_room: Bool) {
     }
     'n' => @at = (@at + 1) % @levels.size
     'p' => @at = (@at + @levels.size - 1) % @levels.size
-    '\r' => for _ in 0..@levels.size {
-      if @levels[@at].now.has_rung { @at = (@at + 1) % @levels.size }
+    '\r' => if level.now.has_rung {
+      for _ in 0..@levels.size {
+        if not @levels[@at].wins.is_empty() { @at = (@at + 1) % @levels.size }
+      }
     }
     '?' => @shows_rules = true
     else => {}
@@ -435,7 +509,7 @@ test "any keys, at any speed, do just what they do in a plain game" (seed: u64) 
   typed = known + List.filled_by(25, _ => choosable[rng.below(choosable.size)])
 
   var player = Player.new(index + 1)
-  var game = PlainGame { levels: List.filled_by(levels.all.size, at => plain_level(at)), at: index }
+  var game = PlainGame.new(index)
   for at, key in typed {
     has_room = at < known.size or rng.below(10) > 0
     player.session.resize(if has_room { (80, 24) } else { (40, 10) })
@@ -455,8 +529,47 @@ test "any keys, at any speed, do just what they do in a plain game" (seed: u64) 
     expect screen.contains("Moves {level.moves().size} ")
     expect screen.contains("Press a key to go back") == game.shows_rules
     expect game.shows_rules or shows_board(screen, player.app.attempt())
-    if player.app.attempt().sliding is none and player.app.help != :clue {
+    if player.app.attempt().sliding is not none { continue }
+    expect marks(screen) == game.marks()
+    if player.app.help != :clue {
       expect is_right_status(status_line(screen), level.now, level.last_owners())
     }
   }
+}
+
+// For each of the first three levels, keys that restart it and win: in par, and then over par.
+const winning_phrases: List<List<Text>> = [
+  ["rdhs", "rdhws"],
+  ["rdafdhwd", "rdafdhwswd"],
+  ["rdhds", "rdhdws"],
+]
+
+// Random keys seldom win a level twice, so this types whole wins among undos and restarts, and
+// several of them at once.
+test "marks and Enter go by the best wins, as they do in a plain game" (seed: u64) {
+  set_time_limit(120s)
+  others: List<Text> = ["u", "uuu", "r", "ru", "s", "p", "\r"]
+  var rng = random.new(seed), player = Player.new(1), game = PlainGame.new(0)
+  for _ in 0..10 {
+    var typed = ""
+    for _ in 0..=rng.below(3) {
+      way_back: Text = if game.at == winning_phrases.size { "p" } else { "n" }
+      choosable = winning_phrases.get(game.at).map(wins => wins + wins + others) else [way_back]
+      phrase = choosable[rng.below(choosable.size)]
+      for key in phrase.chars { game.press(key, true) }
+      typed.add(phrase)
+    }
+
+    screen = player.press(typed)
+    level = game.levels[game.at]
+    expect marks(screen) == game.marks() and player.app.level_index == game.at
+    expect screen.contains("which is par")
+      == (level.now.has_rung and level.moves().size == levels.all[game.at].par())
+  }
+}
+
+test "those phrases do win, in par and over it" {
+  index = each(0..winning_phrases.size)
+  (which, mark) = each((0, "*"), (1, "+"))
+  expect marks(screen_after(index + 1, winning_phrases[index][which])).contains(mark)
 }
