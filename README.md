@@ -27,7 +27,8 @@ It needs a UTF-8 terminal of at least 80 by 24. It saves nothing, and every leve
   feather `F~` or ice cube `I*`.
 - When a tool and one of a hand's numbers meet, that finger feels it. `B1` is a brush on the thumb.
 - When exactly one other hand has felt your last three touches, in the same order, it becomes yours.
-  The old hand goes limp where it is, even in the middle of a slide, and forgets its touches.
+  The old hand goes limp where it is, even in the middle of a slide, and forgets its touches. If
+  that happens more than once in a slide, the status line names each owner in order.
 - Only tools pass a grille `┼┼`. Gates `╬╬` are open while any hand lies on a plate `()`.
 - Slide your living hand into the bell `▟▙` to win. Par is the fewest moves that can do it. The top
   line marks each level's best win with `+`, or with `*` if it was in par. No undo, restart or worse
@@ -58,12 +59,20 @@ These hold on any board, and not just in the twelve levels. A slide is made of s
   push that moves nothing changes no touches and no ownership.
 - **The bell.** It rings if and only if the living hand is pushed into it, and then nothing slides.
 - **Undo.** Every move that changes the board keeps the board from before it, and undo restores just
-  that, even in the middle of a slide. However a level is played, undoing every move leads back to
-  its start.
+  that, with the piece that moved held, even in the middle of a slide. However a level is played,
+  undoing every move leads back to its start.
+- **Restart.** It goes to the level's start with no moves, and keeps the play that it set aside, if
+  that had any moves. With no move to take back, undo restores the latest such play: its board,
+  moves, last handovers and held piece. Each undo takes just one step out of the history, and
+  nothing else loses any.
+- **Best wins.** A win is recorded by the step that rings the bell. A level's fewest moves to win
+  never go up or get lost, and change only at such a step, to that win's number of moves.
+- **Handovers.** A move begins a new list of them, and each step adds the hand that it made yours,
+  if there is one, and nothing else. Undo brings back the list of the move before.
 
-The proofs begin with a board that has been read from its plan, and with a request to push, pick or
-undo. They end with the board that results, so they say nothing about the keys or the screen. They
-don't rule out a panic either: indexes and sums are checked at run time.
+The proofs begin with a board that has been read from its plan, and with a request to push, pick,
+undo or restart. They end with the board and the records that result, so they say nothing about the
+keys or the screen. They don't rule out a panic either: indexes and sums are checked at run time.
 
 ## What's only tested
 - Plans are read correctly, and no level starts with a match. Every level can be won, none in fewer
@@ -72,7 +81,12 @@ don't rule out a panic either: indexes and sums are checked at run time.
 - Each key does what it should, at any speed, and that includes picking pieces, restarting and
   changing levels. Random typing is compared with a plain model of the game. That model also checks
   the proved rules a second way, over random play in the levels and in random rooms.
-- A slide that a key hurries along ends just where it would have if you had watched it.
+- A slide that a key hurries along ends just where it would have if you had watched it, with the
+  same handovers.
+- The status line names every hand that was yours during the last slide, in order, whenever it tells
+  of a handover.
+- The marks show the best wins, Enter and "Every bell has rung" go by the marks, and the `Ding!` line
+  goes by the win on the board.
 - A key that isn't in the table, such as one with Alt, does nothing to the game.
 - The screen shows the board as it is now, with just the living hand labeled `YOU` and in skin
   color.

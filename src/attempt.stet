@@ -239,6 +239,7 @@ pub fn Attempt.undo(edit self) {
   claim if (old @turns).last() is some(turn) {
     @board == turn.before
       and @heirs == turn.heirs_before
+      and @selected == turn.move.piece
       and @turns + [turn] == old @turns
       and @restarts == old @restarts
       and @sliding is none
