@@ -21,13 +21,16 @@ pub type Attempt {
   pub readonly selected: Piece = :tool(0),
   // The last turn's slide is played one cell at a time, so that the player can watch it.
   pub readonly sliding: Move? = none,
-  // Whether anything was felt at the last step.
+  // Whether anything was felt at the last step of the slide under way.
   pub readonly has_just_felt: Bool = false,
   // The fewest moves that have rung the bell.
   pub readonly best_win: Size? = none,
 }
   // A slide under way can always be undone.
   claim if @sliding is some(move) { @turns.last() is some(turn) and turn.move == move }
+
+  // A slide's pace doesn't outlast it, so undo has none to restore.
+  claim if @sliding is none { not @has_just_felt }
 
   // Whatever is done, undoing every move leads back to where the attempt began.
   claim every method { first_board(self) == first_board(old self) }
@@ -176,7 +179,7 @@ pub fn Attempt.advance(edit self) {
   body_before = @board.body
   had_rung = @board.has_rung
   if not @board.step(move) { @sliding = none }
-  @has_just_felt = @board.body != body_before
+  @has_just_felt = @sliding is not none and @board.body != body_before
   if @board.body.living != body_before.living { @heirs.push(@board.body.living) }
   if @board.has_rung and not had_rung { @best_win = min(@best_win else @turns.size, @turns.size) }
 }

@@ -56,6 +56,21 @@ test "any moves can be undone, back to the start" (level: u8, pushes: List<(Bool
   expect attempt.board == start and attempt.sliding is none
 }
 
+test "a restart is undone exactly after a slide that ended on a touch" {
+  var attempt = Attempt.new(levels.all[7].start())
+  attempt.select_hand()
+  for direction in [Direction.up, :right, :left] {
+    attempt.push(direction)
+    attempt.finish_slide()
+  }
+
+  expect attempt.heirs == [1]
+  before = attempt
+  attempt.restart()
+  attempt.undo()
+  expect attempt == before
+}
+
 type Action = push(Direction) | select_next | restart
 
 test "undo takes back every move and every restart, in order" (level: u8, actions: List<Action>) {
