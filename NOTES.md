@@ -1,10 +1,7 @@
 # Notes
 
 ## Open questions
-- **Should a clue look for a way on from here?** It knows one solution. In level 1, after Right, H
-  and Up, it asks for an undo, though Down wins at once. A search would find that, but takes longer.
-- **Should "Every bell has rung" be said on a board whose bell hasn't?** It's part of the `Ding!`
-  line, so a level that's been restarted doesn't say it, even when all the levels have marks.
+None.
 
 ## Rules that must always hold
 1. Exactly one hand is mine at any time.
@@ -18,14 +15,20 @@
    never stuck.
 8. Every hand that was mine during the last slide is named when the status line tells of a handover.
 9. A mark never goes down, and shows only a win that I really made.
+10. A clue is never wrong: its count of moves is the fewest, and it says "no way" only when there's
+    none.
+11. Following the clues always wins. Each move that they give brings the count down by exactly one.
+12. Asking for a clue changes nothing in my game: not the board, touches, held piece, history or
+    marks.
 
 ## Other rules
-The owner has decided these five:
+The owner has decided these six:
 - A hand that goes limp forgets its touches. The new hand keeps its own.
 - Matching goes by order, not by timing.
 - A window under 20 by 5 may cut the touches off.
 - Undo has no limit.
 - A level may be won in ways that its lesson doesn't suggest.
+- "Every bell has rung" is said only as part of the `Ding!` line.
 
 The rest:
 - Hands with fewer than three touches never match.
@@ -53,7 +56,22 @@ The rest:
   `Ding!` line describes the win on the board, so it says "which is par" only if that one was.
 - Enter acts only when the bell on the board has rung, and goes to the next level that has no mark.
   When all have marks, it stays put, and the `Ding!` line says that every bell has rung.
-- A clue follows one known solution. It may ask for undos from a position that could still be won.
+- A clue is about the shortest way from the position on the board. Where several moves begin one,
+  it chooses by piece (my hand, then the tools in the legend's order), and then by direction (up,
+  down, left, right), and so on at every move.
+- A clue's "next hand" is the first that ownership passes to on that way, even if it passes on or
+  back within the same slide.
+- C again keeps the clue, and gives its move if it has one. That counts while it's thinking too. Any
+  other key clears the clue or ends the thinking, within a fifth of a second, and an abandoned clue
+  never turns up later. A resize does neither.
+- C starts no thinking once the bell has rung, on the rules page or in a window that's too small.
+  In such a window it clears a clue, as any other key does.
+- With no way to the bell, a clue gives the fewest undos that reach a position that can be won.
+- A clue's limit is a count of different positions, and never a time. A position is tried once the
+  search has reached it, and the search for the fewest undos shares the same count.
+- A clue that gives up sends me back to my latest position on the level's known solution. It still
+  says that there's no way if it had settled that first.
+- A clue takes at most 10 seconds and 300 MB, however long the game has been.
 - On the rules page, Q quits and any other key only closes the page. A paste does nothing, and
   nor does a key that the terminal library can't name, such as the keypad's middle one.
 - A key with Ctrl or Alt, or an arrow or Tab with Shift, makes no move and picks no piece. Ctrl-H
