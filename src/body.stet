@@ -1,5 +1,6 @@
 // Whose hand is this? What each hand has felt, and which of them is alive. This module knows
 // nothing about where things are on the board.
+import bytes { Bytes }
 
 pub const touches_to_match = 3
 
@@ -26,6 +27,8 @@ pub data Contact { hand: Size, touch: Touch }
 pub type Body { pub readonly memories: List<Memory>, pub readonly living: Size }
   // Exactly one hand is alive: there's one `living`, and it's always a real hand.
   claim @living < @memories.size
+
+pub Body is Bytes
 
 // The first hand starts out alive.
 pub fn Body.new(take memories: List<Memory>) -> Body {
