@@ -1,13 +1,88 @@
-// Helps a player who is stuck, by leading them along the level's known solution.
+// Helps a player who is stuck, by thinking from the position on the board.
 import ./attempt { Attempt }
 import ./board { Board, Move }
 import ./levels { Level }
+import ./position { Position, pack }
+import ./search { Search }
+
+// How many different positions a clue tries before it gives up. README.md gives this number.
+const max_positions = 500_000
+
+pub type Clue = way(Way) | no_way(undos: Size) | cant_tell(undos: Size)
+
+// `next_hand` is the first that ownership passes to, if it ever does.
+pub data Way { moves: Size, next_hand: Size?, first_move: Move }
+
+// All that a clue needs to know of a game. `earlier` has the position before each move since the
+// last restart.
+pub type Question { level: Level, earlier: List<Position>, board: Board }
+
+pub fn Question.new(take level: Level, attempt: Attempt) -> Question {
+  require attempt.sliding is none, not attempt.board.has_rung
+
+  Question { level, earlier: attempt.turns.map(turn => pack(turn.before)), board: attempt.board }
+}
+
+// This can take seconds.
+pub fn Question.answer(self, limit: Size = max_positions) -> Clue {
+  var search = Search.new(@board.room, limit)
+  match search.shortest_way(pack(@board)) {
+    :way(moves) =>
+      :way(Way { moves: moves.size, next_hand: first_heir(@board, moves), first_move: moves[0] })
+    :no_way => :no_way(@undos_to_a_way(edit search))
+    :gave_up => :cant_tell(@undos_to_solution())
+  }
+}
+
+// Goes a cell at a time, since ownership can pass away and come back within one slide.
+fn first_heir(start: Board, moves: [Move]) -> Size? {
+  var board = copy start
+  for move in moves {
+    loop {
+      goes_on = board.step(move)
+      if board.body.living != start.body.living { return board.body.living }
+      if not goes_on { break }
+    }
+  }
+
+  none
+}
+
+// Returns the fewest undos that reach a position with a way, unless the search gives up first. It
+// goes on with the search that found no way, so the limit covers the whole clue. A fresh search
+// from the position that it stops at tries no more than this one has, and so finds the way too.
+fn Question.undos_to_a_way(self, edit search: Search) -> Size {
+  enough = @undos_to_solution()
+  for undos in 1..enough {
+    match search.shortest_way(@earlier[@earlier.size - undos]) {
+      :way(_) => return undos
+      :no_way => {}
+      :gave_up => break
+    }
+  }
+
+  enough
+}
+
+// Goes back only as far as the latest position that the level's known solution passes through.
+fn Question.undos_to_solution(self) -> Size {
+  var board = @level.start(), path = List<Position>()
+  for move in @level.winning_moves() {
+    path.push(pack(board))
+    board.slide(move)
+  }
+
+  if path.has(pack(@board)) { return 0 }
+  at = @earlier.find_last_where(position => path.has(position))
+    else panic("every attempt begins at its level's start")
+  @earlier.size - at
+}
 
 // Undo this many moves, and then make `move`.
-pub data Clue { undos: Size, move: Move }
+pub data KnownStep { undos: Size, move: Move }
 
 // Goes back only as far as the latest position that the solution passes through.
-pub fn find(level: Level, attempt: Attempt) -> Clue {
+pub fn find(level: Level, attempt: Attempt) -> KnownStep {
   moves = level.winning_moves()
   var board = level.start(), path = List<Board>()
   for move in moves {
@@ -18,7 +93,7 @@ pub fn find(level: Level, attempt: Attempt) -> Clue {
   visited = attempt.turns.map(turn => turn.before) + [attempt.board]
   for at, position in reverse visited {
     if path.find(position) is some(step) {
-      return Clue { undos: visited.size - 1 - at, move: moves[step] }
+      return KnownStep { undos: visited.size - 1 - at, move: moves[step] }
     }
   }
 
