@@ -5,8 +5,11 @@ import ./levels { Level }
 // Each level has an attempt of its own, which waits while the player looks at other levels.
 pub type App { attempts: List<Attempt>, pub readonly level_index: Size, pub help: Help? = none }
 
-// What the player has asked to see. It stays until the next key.
-pub type Help = clue | rules
+// What the player has asked to see. It stays until the next key. A clue begins as a nudge, and
+// gives its move away if it's asked for again.
+pub type Help = clue(Detail) | rules
+
+pub type Detail = nudge | move
 
 pub type Standing = unsolved | solved | solved_in_par
 

@@ -1,9 +1,11 @@
 // What each key does.
 import extra/term_ui as ui
 import extra/tui { Key }
-import ./app { App, Help }
+import ./app { App }
 import ./body { Kind }
+import ./clue { Question }
 import ./room { Direction }
+import ./thinker { Thinker }
 
 type Command =
   | slide(Direction)
@@ -14,7 +16,8 @@ type Command =
   | restart
   | change_level(Int)
   | carry_on
-  | ask(Help)
+  | ask_for_clue
+  | show_rules
   | dismiss
   | quit
 
@@ -33,8 +36,8 @@ table command_for(key: Key) -> Command {
   :char('n')               => :change_level(1)
   :char('p')               => :change_level(-1)
   :enter                   => :carry_on
-  :char('c')               => :ask(:clue)
-  :char('?')               => :ask(:rules)
+  :char('c')               => :ask_for_clue
+  :char('?')               => :show_rules
   :char('q')               => :quit
   else                     => :dismiss
 }
@@ -65,7 +68,13 @@ pub fn handle(edit app: App, can_play: Bool) {
 fn obey(edit app: App, command: Command) {
   // A quick player never waits for a slide, and gets the same result as one who watches it.
   app.attempt().finish_slide()
+  if command is :ask_for_clue and app.help is some(:clue(_)) {
+    app.help = :clue(:move)
+    return
+  }
+
   app.help = none
+  Thinker.forget()
   match command {
     :slide(direction) => app.attempt().push(direction)
     :next_piece => app.attempt().select_next()
@@ -75,8 +84,15 @@ fn obey(edit app: App, command: Command) {
     :restart => app.attempt().restart()
     :change_level(count) => app.move_by_levels(count)
     :carry_on => app.carry_on()
-    :ask(help) => app.help = help
+    :ask_for_clue => begin_clue(edit app)
+    :show_rules => app.help = :rules
     :dismiss => {}
     :quit => ui.quit()
   }
+}
+
+fn begin_clue(edit app: App) {
+  if app.attempt().board.has_rung { return }
+  app.help = :clue(:nudge)
+  Thinker.ask(Frozen.of(Question.new(app.level(), app.attempt())))
 }

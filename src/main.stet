@@ -4,10 +4,12 @@
 import cli
 import io
 import screen_io { ScreenIo }
+import tasks
 import terminal
 import extra/term_ui as ui
 import ./app { App }
 import ./levels
+import ./thinker { Thinker, Thoughts }
 import ./view
 
 // A puzzle about passing ownership from one hand to another.
@@ -22,13 +24,17 @@ type LevelNumber = Int where 1 <= it <= levels.all.size, "there's no such level"
 // How long the program has to finish after a signal such as SIGTERM.
 const time_to_stop = 5s
 
+fn run_view(edit app: App) -> ui.Ending {
+  options = ui.Options { uses_mouse: false, redraw_on: thinker.answered }
+  ui.run(edit app, options, (edit draft, edit provider) => with ui.View = edit provider {
+    view.show(edit draft)
+  })
+}
+
 // Takes over the terminal, runs the view until it ends, and then puts the terminal back.
 fn run_on_screen(edit app: App) -> ui.Ending {
   (ending, received) = terminal.full_screen(time_to_stop, screen => with ScreenIo = screen.io() {
-    options = ui.Options { uses_mouse: false }
-    ui.run(edit app, options, (edit draft, edit provider) => with ui.View = edit provider {
-      view.show(edit draft)
-    })
+    with Thinker = Thoughts.new() { tasks.cancel_when(() => run_view(edit app), thinker.run) }
   })
 
   // If a signal stopped the program, it exits by that signal once main has returned.

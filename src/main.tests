@@ -58,7 +58,10 @@ fn screen_after(keys: [Str]) -> Text {
   for at, key in keys { Stdin.after(1s * (at + 1), key) }
   Stdin.after(1s * (keys.size + 3), "\x03")
   expect main() == 130
+  last_screen()
+}
 
+fn last_screen() -> Text {
   leave_full_screen = "\x1b[?1049l"
   var screen = tui.Pane.new(80, 24, 0)
   _ = screen.push(Stdout.out.cut_bytes(leave_full_screen).0)
@@ -118,4 +121,18 @@ test "a listed key works however the terminal sends it" {
   expected = screen_after([position, key])
   expect expected != screen_after([position])
   for other in others { expect screen_after([position, other]) == expected }
+}
+
+test "a clue is drawn when it's ready, with no further key" {
+  expect screen_after(["c"]).contains("Clue: 2 moves to the bell, and Leo is your next hand.")
+  expect screen_after(["cc"]).contains("Clue: slide the brush right.")
+}
+
+test "only the latest clue is drawn, however the keys and the thinking overlap" {
+  run_as_written()
+  gap = each(0ms, 1ms, 20ms)
+  for at, key in ["c", "n", "c", "c", "p", "d", "c"] { Stdin.after(1s + gap * at, key) }
+  Stdin.after(5s, "\x03")
+  expect main() == 130
+  expect last_screen().contains("Clue: 1 move to the bell, with no change of hands.")
 }

@@ -1,15 +1,16 @@
 // What the screen shows.
 import extra/term_ui as ui
 import extra/tui { Run, Style }
-import ./app { App, Standing }
+import ./app { App, Detail, Standing }
 import ./attempt { Attempt }
 import ./board { Board, Piece }
 import ./body { Body, touches_to_match }
-import ./clue
+import ./clue { Clue, Way }
 import ./keys
 import ./levels
 import ./room { Tile }
 import ./scene { hand_names }
+import ./thinker { Thinker }
 
 const screen_columns = 80
 const screen_rows = 24
@@ -189,8 +190,11 @@ fn status(app: App) -> Run {
     return Run { text: victory_news(app), style: Style { ..bold, color: :yellow } }
   }
 
-  if app.help is some(:clue) {
-    return Run { text: clue_text(app), style: Style { ..bold, color: :cyan } }
+  if app.help is some(:clue(detail)) {
+    return Run {
+      text: clue_text(Thinker.answer(), detail, board),
+      style: Style { ..bold, color: :cyan },
+    }
   }
 
   tied = board.body.matching_hands().map(hand => hand_names[hand])
@@ -211,17 +215,27 @@ fn victory_news(app: App) -> Text {
     "Press Enter to go on."
   }
 
-  "Ding! {moves.with_noun("move", "moves")}{praise}. {next}"
+  "Ding! {moves_text(moves)}{praise}. {next}"
 }
 
-fn clue_text(app: App) -> Text {
-  found = clue.find(app.level(), app.attempt())
-  if found.undos > 0 {
-    return "Clue: undo {found.undos.with_noun("move", "moves")} to get back on the way that I know."
+fn clue_text(clue: Clue?, detail: Detail, board: Board) -> Text {
+  found = clue else return "Thinking…"
+  match found {
+    :way(way) if detail is :nudge => "Clue: {nudge_text(way)}. C again for a move."
+    :way(Way { first_move, .. }) =>
+      "Clue: slide {piece_name(board, first_move.piece)} {first_move.direction.name}."
+    :no_way(undos) => "Clue: there's no way to the bell from here. Undo {moves_text(undos)}."
+    :cant_tell(undos) => "Clue: I can't tell if there's a way from here. Undo {moves_text(undos)}."
   }
-
-  "Clue: slide {piece_name(app.attempt().board, found.move.piece)} {found.move.direction.name}."
 }
+
+fn nudge_text(way: Way) -> Text {
+  distance = "{moves_text(way.moves)} to the bell"
+  hand = way.next_hand else return "{distance}, with no change of hands"
+  "{distance}, and {hand_names[hand]} is your next hand"
+}
+
+fn moves_text(count: Size) -> Text { count.with_noun("move", "moves") }
 
 // Tools of one kind are numbered, in the legend as in a clue.
 fn piece_name(board: Board, piece: Piece) -> Text {

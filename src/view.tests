@@ -6,6 +6,9 @@ import ./levels { Level }
 import ./model { Model }
 import ./plan
 import ./room { Direction }
+import ./thinker { Thoughts }
+
+with Thinker = Thoughts.new()
 
 type Player { app: App, session: ui.Session }
 
@@ -27,11 +30,19 @@ fn Player.wait(edit self, time: Duration) -> Text {
   @look()
 }
 
-// Returns the screen once the keys have been typed, and any slide has ended.
-fn Player.press(edit self, typed: Str) -> Text {
+// Returns the screen once the keys have been typed, and any slide has ended. No clue is ready yet.
+fn Player.type_ahead(edit self, typed: Str) -> Text {
   @session.send_keys(typed)
   _ = @look()
   while @app.attempt().sliding is not none { _ = @wait(100ms) }
+  @look()
+}
+
+// Also waits for any clue, by doing the work of the thinker's task.
+fn Player.press(edit self, typed: Str) -> Text {
+  screen = @type_ahead(typed)
+  question = Thinker.take_question() else return screen
+  Thinker.settle(question.answer())
   @look()
 }
 
@@ -99,7 +110,7 @@ test "after a win, they bring it back with the win's mark, however soon they com
 
 test "one U takes back a restart, however often R was pressed" {
   expect screen_after(1, "dharrr") == screen_after(1, "")
-  expect screen_after(1, "dharrrc").contains("Clue: slide the brush right.")
+  expect screen_after(1, "dharrrcc").contains("Clue: slide the brush right.")
 
   back = screen_after(1, "dharrru")
   expect back == screen_after(1, "dha")
@@ -222,11 +233,118 @@ test "every bell has rung once all the levels have marks, even if they've been r
 }
 
 test "a clue names the next move, or the way back, until the next key" {
-  expect screen_after(1, "c").contains("Clue: slide the brush right.")
-  expect screen_after(1, "dc").contains("Clue: slide your hand down.")
-  expect screen_after(2, "dac").contains("Clue: slide feather 2 right.")
-  expect screen_after(1, "sdc").contains("Clue: undo 2 moves")
+  expect screen_after(1, "cc").contains("Clue: slide the brush right.")
+  expect screen_after(1, "dcc").contains("Clue: slide your hand down.")
+  expect screen_after(2, "dacc").contains("Clue: slide feather 2 right.")
+  expect screen_after(1, "shwadc").contains("Undo 3 moves.")
   expect not screen_after(1, each("cd", "dhsc")).contains("Clue:")
+}
+
+fn Player.status_after(edit self, typed: Str) -> Text { status_line(@press(typed)) }
+
+const first_nudge = "Clue: 2 moves to the bell, and Leo is your next hand. C again for a move."
+
+test "a clue gives a nudge and then a move, from the position on the board" {
+  var player = Player.new(1)
+  expect player.status_after("c") == first_nudge
+  expect player.status_after("c") == "Clue: slide the brush right."
+  expect player.status_after("c") == "Clue: slide the brush right."
+  expect player.status_after("dhwc")
+    == "Clue: 1 move to the bell, with no change of hands. C again for a move."
+  expect player.status_after("c") == "Clue: slide your hand down."
+  expect player.status_after("s") == "Ding! 3 moves. Press Enter to go on."
+  expect player.status_after("c") == "Ding! 3 moves. Press Enter to go on."
+}
+
+test "a clue breaks ties by piece, and then by direction" {
+  expect status_line(screen_after(1, "dhadcc")) == "Clue: slide your hand down."
+  expect status_line(screen_after(2, "cc")) == "Clue: slide feather 1 right."
+}
+
+test "a clue says when there's no way, and how far back one is" {
+  no_way = "Clue: there's no way to the bell from here. Undo 3 moves."
+  var player = Player.new(1)
+  expect player.status_after("shwadc") == no_way
+  expect player.status_after("c") == no_way
+  expect player.status_after("rc") == first_nudge
+  expect player.status_after("uc") == no_way
+  expect player.status_after("uuuc")
+    == "Clue: 5 moves to the bell, and Leo is your next hand. C again for a move."
+  expect player.status_after("c") == "Clue: slide the brush up."
+}
+
+test "a clue takes the line from a tie, and begins again after any other key" {
+  nudge = "Clue: 4 moves to the bell, and Max is your next hand. C again for a move."
+  var player = Player.new(5)
+  expect player.status_after("dc") == nudge
+  expect player.status_after("c") == "Clue: slide the feather up."
+  expect player.look().contains("> B≡ the brush")
+  expect player.status_after("h").starts_with("Leo and Max feel just what you do")
+  expect player.status_after("c") == nudge
+}
+
+test "every C says so if a clue can't tell" {
+  var player = Player.new(1)
+  _ = player.type_ahead("sdc")
+  question = Thinker.take_question() else panic("nothing was asked")
+  Thinker.settle(question.answer(limit: 1))
+  for typed in ["", "c", "c"] {
+    expect player.status_after(typed)
+      == "Clue: I can't tell if there's a way from here. Undo 2 moves."
+  }
+}
+
+test "while it thinks, only the status line changes, even through a resize" {
+  var player = Player.new(1)
+  before = player.press("s").lines().map(line => copy line)
+  thinking = player.type_ahead("c")
+  expect status_line(thinking) == "Thinking…"
+  expect every at, line in thinking.lines() { at == 1 + board_rows or line == before[at] }
+
+  player.session.resize(each((100, 30), (20, 5)))
+  expect shows_every_touch(player.look(), player.app.attempt().board)
+  player.session.resize((80, 24))
+  expect player.look() == thinking
+  expect player.status_after("").ends_with("C again for a move.")
+}
+
+test "a C while it thinks is the second press, and doesn't start it again" {
+  var player = Player.new(1)
+  _ = player.type_ahead("c")
+  question = Thinker.take_question() else panic("nothing was asked")
+  expect status_line(player.type_ahead("c")) == "Thinking…"
+  Thinker.settle(question.answer())
+  expect status_line(player.look()) == "Clue: slide the brush right."
+}
+
+test "any other key ends the thinking and does its job, and that answer never turns up" {
+  typed = each("n", "d", "u", "x", "?", "\x18", "nc", "dc", "hc")
+  expected = screen_after(1, "s{typed}")
+  var player = Player.new(1)
+  _ = player.type_ahead("sc")
+  abandoned = Thinker.take_question() else panic("nothing was asked")
+  screen = player.type_ahead(typed)
+  expect not Thinker.is_thinking()
+  Thinker.settle(abandoned.answer())
+  expect player.look() == screen
+  expect player.press("") == expected
+}
+
+test "C thinks about nothing after the bell, on the rules page or in a small window" {
+  var player = Player.new(1)
+  (typed, size) = each(("dhsc", (80, 24)), ("?c", (80, 24)), ("c", (79, 24)))
+  player.session.resize(size)
+  _ = player.type_ahead(typed)
+  expect Thinker.take_question() is none and player.app.help is none
+}
+
+test "asking for a clue changes nothing in the game" {
+  var player = Player.new(1)
+  _ = player.press(each("", "dhsrd", "drshwad"))
+  before = player.app
+  _ = player.press(each("c", "cc"))
+  player.app.help = none
+  expect player.app == before
 }
 
 test "a key closes the rules, and does nothing else" {
@@ -531,7 +649,7 @@ test "any keys, at any speed, do just what they do in a plain game" (seed: u64) 
     expect game.shows_rules or shows_board(screen, player.app.attempt())
     if player.app.attempt().sliding is not none { continue }
     expect marks(screen) == game.marks()
-    if player.app.help != :clue {
+    if player.app.help is not some(:clue(_)) {
       expect is_right_status(status_line(screen), level.now, level.last_owners())
     }
   }
