@@ -30,7 +30,8 @@ pub fn Search.shortest_way(edit self, start: Position) -> Outcome {
       var after = copy board
       after.slide(move)
       if after.has_rung { return :way(moves_to(next, arrivals) + [move]) }
-      if found.put(pack(after)) { arrivals[found.size - 1] = Arrival { from: next, move } }
+      if after == board { continue }  // This is much quicker than looking it up.
+      if found.add(pack(after)) { arrivals[found.size - 1] = Arrival { from: next, move } }
     }
 
     next += 1
