@@ -13,6 +13,11 @@ pub type Detail = nudge | move
 
 pub type Standing = unsolved | solved | solved_in_par
 
+// Every level's board, touches, held piece, history and best win are the same.
+pub spec fn is_same_game(before: App, after: App) -> Bool {
+  after.attempts == before.attempts and after.level_index == before.level_index
+}
+
 pub fn App.new(level_index: Size) -> App {
   require level_index < levels.all.size
 

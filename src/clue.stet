@@ -2,8 +2,8 @@
 import ./attempt { Attempt }
 import ./board { Board, Move }
 import ./levels { Level }
-import ./position { Position, pack }
-import ./search { Search }
+import ./position { Position, pack, unpack }
+import ./search { Search, is_first_of_fewest, is_lost }
 
 // How many different positions a clue tries before it gives up. README.md gives this number.
 const max_positions = 500_000
@@ -19,14 +19,18 @@ pub type Question { level: Level, earlier: List<Position>, board: Board }
 
 pub fn Question.new(take level: Level, attempt: Attempt) -> Question {
   require attempt.sliding is none, not attempt.board.has_rung
+  claim result.board == attempt.board
 
   Question { level, earlier: attempt.turns.map(turn => pack(turn.before)), board: attempt.board }
 }
 
 // This can take seconds.
 pub fn Question.answer(self, limit: Size = max_positions) -> Clue {
+  claim if result is :way(way) { is_first_of_fewest(@board, way.first_move, way.moves) }
+  claim if result is :no_way(_) { is_lost(@board) }
+
   var search = Search.new(@board.room, limit)
-  match search.shortest_way(pack(@board)) {
+  match search.shortest_way(@board) {
     :way(moves) =>
       :way(Way { moves: moves.size, next_hand: first_heir(@board, moves), first_move: moves[0] })
     :no_way => :no_way(@undos_to_a_way(edit search))
@@ -54,7 +58,7 @@ fn first_heir(start: Board, moves: [Move]) -> Size? {
 fn Question.undos_to_a_way(self, edit search: Search) -> Size {
   enough = @undos_to_solution()
   for undos in 1..enough {
-    match search.shortest_way(@earlier[@earlier.size - undos]) {
+    match search.shortest_way(unpack(@earlier[@earlier.size - undos], search.room.value)) {
       :way(_) => return undos
       :no_way => {}
       :gave_up => break

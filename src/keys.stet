@@ -1,7 +1,7 @@
 // What each key does.
 import extra/term_ui as ui
 import extra/tui { Key }
-import ./app { App }
+import ./app { App, is_same_game }
 import ./body { Kind }
 import ./clue { Question }
 import ./room { Direction }
@@ -66,6 +66,11 @@ pub fn handle(edit app: App, can_play: Bool) {
 }
 
 fn obey(edit app: App, command: Command) {
+  // Asking for a clue changes nothing in the game, once any slide has finished.
+  claim if command is :ask_for_clue and (old app).attempt().sliding is none {
+    is_same_game(old app, app)
+  }
+
   // A quick player never waits for a slide, and gets the same result as one who watches it.
   app.attempt().finish_slide()
   if command is :ask_for_clue and app.help is some(:clue(_)) {

@@ -15,12 +15,30 @@ Contents is Bytes
 // since no search goes on from a win.
 pub fn pack(board: Board) -> Position {
   require not board.has_rung
+  claim stands_for(result, board)
 
   bytes.encode(Contents { hands: board.hands, tools: board.tools, body: board.body })
 }
 
 pub fn unpack(position: Position, room: Room) -> Board {
+  claim result.room.value == room and stands_for(position, result)
+
   Contents { hands, tools, body } =
     bytes.try_decode<Contents>(position) else panic("a position comes from `pack`")
   Board.new(room, hands, tools, body) else panic("a position is unpacked in its own room")
+}
+
+pub spec fn stands_for(position: Position, board: Board) -> Bool {
+  opaque
+
+  not board.has_rung
+    and bytes.try_decode<Contents>(position) is some(contents)
+    and contents.hands == board.hands
+    and contents.tools == board.tools
+    and contents.body == board.body
+}
+
+pub proof fn stands_for_one_board(position: Position, a: Board, b: Board) {
+  require stands_for(position, a), stands_for(position, b), a.room == b.room
+  claim a == b
 }

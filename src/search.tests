@@ -5,7 +5,7 @@ const no_limit = 1_000_000
 
 fn search_alone(board: Board, limit: Size) -> Outcome {
   var search = Search.new(board.room, limit)
-  search.shortest_way(pack(board))
+  search.shortest_way(board)
 }
 
 fn right_outcome(atlas: Atlas, at: Size) -> Outcome {
@@ -25,7 +25,7 @@ test "it finds the first of the shortest ways, whatever it has searched before" 
   atlas = small_room(edit rng).atlas
   var search = Search.new(atlas.boards[0].room, no_limit)
   for at in some_starts(edit rng, atlas) {
-    expect search.shortest_way(pack(atlas.boards[at])) == right_outcome(atlas, at)
+    expect search.shortest_way(atlas.boards[at]) == right_outcome(atlas, at)
   }
 }
 
