@@ -37,8 +37,3 @@ pub spec fn stands_for(position: Position, board: Board) -> Bool {
     and contents.tools == board.tools
     and contents.body == board.body
 }
-
-pub proof fn stands_for_one_board(position: Position, a: Board, b: Board) {
-  require stands_for(position, a), stands_for(position, b), a.room == b.room
-  claim a == b
-}

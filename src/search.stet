@@ -2,7 +2,7 @@
 part search_rules
 
 import ./board { Board, Move, Piece }
-import ./position { Position, pack, stands_for, stands_for_one_board, unpack }
+import ./position { Position, pack, stands_for, unpack }
 import ./room { Direction, Room }
 
 pub type Outcome = way(List<Move>) | no_way | gave_up
@@ -63,7 +63,10 @@ pub fn Search.shortest_way(edit self, start: Board) -> Outcome {
     depth += 1
   }
 
-  proof none_wins(found.keys(), room)
+  prove every moves: Int { not any_wins_within(found.keys(), room, moves) } by {
+    none_wins_within(found.keys(), room, moves)
+  }
+
   @lost = found
   :no_way
 }

@@ -83,10 +83,3 @@ proof fn none_wins_within(found: [Position], room: Room, moves: Int) {
 
   if moves > 0 { none_wins_within(found, room, moves - 1) }
 }
-
-proof fn none_wins(found: [Position], room: Room) {
-  require have_been_tried(found, found.size, room)
-  claim every moves: Int { not any_wins_within(found, room, moves) } by {
-    none_wins_within(found, room, moves)
-  }
-}
