@@ -71,6 +71,7 @@ The rest:
   search has reached it, and the search for the fewest undos shares the same count.
 - A clue that gives up sends me back to my latest position on the level's known solution. It still
   says that there's no way if it had settled that first.
+- A clue writes a count of 1,000 or more with commas, as the `Ding!` line does.
 - A clue takes at most 10 seconds and 300 MB, however long the game has been.
 - On the rules page, Q quits and any other key only closes the page. A paste does nothing, and
   nor does a key that the terminal library can't name, such as the keypad's middle one.

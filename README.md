@@ -34,6 +34,11 @@ It needs a UTF-8 terminal of at least 80 by 24. It saves nothing, and every leve
   line marks each level's best win with `+`, or with `*` if it was in par. No undo, restart or worse
   win lowers a mark, and it lasts until you quit.
 - A restart loses nothing. At Moves 0, U takes it back, and further undos go on back from there.
+- C thinks from where you are. It gives the fewest moves to the bell and your next hand, and C again
+  gives the first move. If there's no way, it says how many moves to undo. Any other key clears the
+  clue, or stops the thinking.
+- A clue gives up once it has tried 500,000 different positions, which takes a few seconds. It then
+  sends you back to a position from which it can find a way, which may be further than you need.
 
 | Key | What it does |
 |-|-|
@@ -42,7 +47,7 @@ It needs a UTF-8 terminal of at least 80 by 24. It saves nothing, and every leve
 | H, B, F, I | Hold your hand, a brush, a feather or an ice cube |
 | U or Backspace, R | Undo a move or a restart, restart the level |
 | N, P, Enter | Next level, previous level, go on from a win to the next level with no mark |
-| C, ?, Q | Show a clue, show the rules, quit |
+| C, ?, Q | Ask for a clue (twice for a move), show the rules, quit |
 
 ## What's proved
 These hold on any board, and not just in the twelve levels. A slide is made of steps of one cell.
@@ -69,15 +74,29 @@ These hold on any board, and not just in the twelve levels. A slide is made of s
   never go up or get lost, and change only at such a step, to that win's number of moves.
 - **Handovers.** A move begins a new list of them, and each step adds the hand that it made yours,
   if there is one, and nothing else. Undo brings back the list of the move before.
+- **Clues.** When a clue gives a count, no fewer moves ring the bell. When it says that there's no
+  way, there's none. That its way does ring the bell is checked on every call, by playing it. So its
+  move brings the fewest moves down by exactly one. That it doesn't just give up is only tested.
+- **Asking.** With no slide under way, asking for a clue changes no level's board, touches, held
+  piece, history or best win.
 
 The proofs begin with a board that has been read from its plan, and with a request to push, pick,
-undo or restart. They end with the board and the records that result, so they say nothing about the
-keys or the screen. They don't rule out a panic either: indexes and sums are checked at run time.
+undo, restart or give a clue. They end with the board, the records or the clue that result, so they
+say nothing about the keys or the screen. They don't rule out a panic either: indexes and sums are
+checked at run time.
 
 ## What's only tested
 - Plans are read correctly, and no level starts with a match. Every level can be won, none in fewer
   moves than par (by a search of all shorter games), and none without changing hands (by a search
-  of everywhere that the first hand could get to). Following the clues wins.
+  of everywhere that the first hand could get to).
+- A clue breaks ties in the right order, names the right next hand and asks for the fewest undos. It
+  gives up only past its limit, and then sends you no further back than the level's known solution,
+  to where it finds a way. Following the clues wins. These are compared with a full map of small
+  random rooms, under many limits.
+- The clue on the screen is the one for the board on the screen, and an abandoned one never turns
+  up. Keys work within a fifth of a second while it thinks.
+- The hardest clues that we know of take under 10 seconds and 300 MB, even after 10,000 moves.
+  slow/clue_limits.stet checks that, and is run by hand.
 - Each key does what it should, at any speed, and that includes picking pieces, restarting and
   changing levels. Random typing is compared with a plain model of the game. That model also checks
   the proved rules a second way, over random play in the levels and in random rooms.
