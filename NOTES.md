@@ -1,7 +1,9 @@
 # Notes
 
 ## Open questions
-None.
+- Should help carry back across a restart that's undone? The ticket on helped tries doesn't say. For
+  now it doesn't: U brings back the earlier try, helped or not as it was (rules 7 and 14). So a move
+  that I saw after R can be used in that try for a `*`, just as it can after another R.
 
 ## Rules that must always hold
 1. Exactly one hand is mine at any time.
@@ -14,12 +16,14 @@ None.
 7. Pressing U often enough takes back every move and every restart, in order, each exactly, so I'm
    never stuck.
 8. Every hand that was mine during the last slide is named when the status line tells of a handover.
-9. A mark never goes down, and shows only a win that I really made.
+9. A mark never goes down, in the order `c`, `+`, `*`, and shows only a win that I really made.
 10. A clue is never wrong: its count of moves is the fewest, and it says "no way" only when there's
     none.
 11. Following the clues always wins. Each move that they give brings the count down by exactly one.
 12. Asking for a clue changes nothing in my game: not the board, touches, held piece, history or
-    marks.
+    marks. Seeing its move only makes the try helped.
+13. A win in a try in which a clue showed me a move never earns `+` or `*`.
+14. Nudges are free. A win in any other try earns `*` if it's in par, and `+` if it isn't.
 
 ## Other rules
 The owner has decided these six:
@@ -51,11 +55,19 @@ The rest:
   undo. Moves, par, clues and the status line count only the moves since the latest restart that
   hasn't been undone.
 - U at Moves 0 takes back that restart. The board, touches, owner, move count and held piece are as
-  they were when R was pressed, with any slide finished.
-- A level's mark shows its best win since the program started, however soon the next key came. The
-  `Ding!` line describes the win on the board, so it says "which is par" only if that one was.
+  they were when R was pressed, with any slide finished, and so is whether the try was helped.
+- A try is helped once a line that begins `Clue: slide` has been on the screen, however briefly. A
+  move that's never drawn doesn't count, whether a key ended the thinking, a key came along with the
+  C that asked for it, or the window was too small.
+- Each level has a try of its own, which stays helped through undone moves and visits to other
+  levels. R begins a fresh try, even at Moves 0, where U can't bring the old one back.
+- A level's mark shows its best win since the program started, however soon the next key came. Any
+  win of my own is better than a helped one, whose moves never count toward `*`.
+- The `Ding!` line describes the win on the board. It says "with a clue" if that try was helped, and
+  otherwise "which is par" if that win was.
 - Enter acts only when the bell on the board has rung, and goes to the next level that has no mark.
-  When all have marks, it stays put, and the `Ding!` line says that every bell has rung.
+  When all have marks, it stays put, and the `Ding!` line says that every bell has rung. For both, a
+  `c` is a mark like any other.
 - A clue is about the shortest way from the position on the board. Where several moves begin one,
   it chooses by piece (my hand, then the tools in the legend's order), and then by direction (up,
   down, left, right), and so on at every move.
