@@ -11,7 +11,7 @@ pub type Help = clue(Detail) | rules
 
 pub type Detail = nudge | move
 
-pub type Standing = unsolved | solved | solved_in_par
+pub type Standing = unsolved | solved_with_clue | solved | solved_in_par
 
 // Every level's board, touches, held piece, history and best win are the same.
 pub spec fn is_same_game(before: App, after: App) -> Bool {
@@ -45,6 +45,12 @@ pub fn App.is_finished(self) -> Bool {
 
 // Goes by the level's best win, whatever is on its board now.
 pub fn App.standing(self, index: Size) -> Standing {
-  moves = @attempts[index].best_win else return :unsolved
-  if moves <= levels.all[index].par() { :solved_in_par } else { :solved }
+  // Only a win of the player's own earns more than the least mark, and it always does.
+  claim (result is :solved | :solved_in_par)
+    == (@attempts[index].best_win is some(best) and not best.is_helped)
+  claim (result is :unsolved) == (@attempts[index].best_win is none)
+
+  win = @attempts[index].best_win else return :unsolved
+  if win.is_helped { return :solved_with_clue }
+  if win.moves <= levels.all[index].par() { :solved_in_par } else { :solved }
 }

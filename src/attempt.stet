@@ -1,5 +1,5 @@
 // The play of one level: the piece that's picked up, the slide under way, the steps to undo, and
-// the best win so far.
+// the best win so far. Each restart begins a fresh *try*.
 import ./board { Board, Move, Piece, distance_to_edge, has_come_to_rest }
 import ./body { Kind }
 import ./room { Direction }
@@ -7,8 +7,19 @@ import ./room { Direction }
 // A move, with the board and the attempt's `heirs` as they were before it.
 pub data Turn { before: Board, heirs_before: List<Size>, move: Move }
 
-// The play that a restart set aside, so that undo can bring it back.
-data Restart { board: Board, turns: List<Turn>, heirs: List<Size>, selected: Piece }
+// The try that a restart set aside, so that undo can bring it back.
+data Restart {
+  board: Board,
+  turns: List<Turn>,
+  heirs: List<Size>,
+  selected: Piece,
+  is_helped: Bool,
+}
+
+pub data Win { is_helped: Bool, moves: Size }
+
+// The better win is the lesser: first by being the player's own, and then by its moves.
+Win is Ordered
 
 pub type Attempt {
   pub readonly board: Board,
@@ -23,8 +34,9 @@ pub type Attempt {
   pub readonly sliding: Move? = none,
   // Whether anything was felt at the last step of the slide under way.
   pub readonly has_just_felt: Bool = false,
-  // The fewest moves that have rung the bell.
-  pub readonly best_win: Size? = none,
+  // Whether a clue has shown a move in this try.
+  pub readonly is_helped: Bool = false,
+  pub readonly best_win: Win? = none,
 }
   // A slide under way can always be undone.
   claim if @sliding is some(move) { @turns.last() is some(turn) and turn.move == move }
@@ -51,23 +63,41 @@ pub type Attempt {
     (old @turns).is_prefix_of(@turns) and @restarts == old @restarts
   }
 
+  // A try's help is never forgotten, and nothing but a move that's shown makes it helped.
+  claim every method except [restart, undo, note_help] { @is_helped == old @is_helped }
+
   // A win counts from the moment that it's on the board, and nothing but a better one replaces it.
   claim every method except [restart, undo] {
-    if @board.has_rung and not (old @board).has_rung { has_won_within(@turns.size, self) }
+    if @board.has_rung and not (old @board).has_rung {
+      has_won_as_well(@is_helped, @turns.size, self)
+    }
   }
   claim every method {
-    if old @best_win is some(moves) { has_won_within(moves, self) }
+    if old @best_win is some(win) { has_won_as_well(win.is_helped, win.moves, self) }
   }
 
   // Only a win that's really made counts.
   claim every method {
     if @best_win != old @best_win {
-      @board.has_rung and not (old @board).has_rung and @best_win == @turns.size
+      @board.has_rung
+        and not (old @board).has_rung
+        and @best_win == Win { is_helped: @is_helped, moves: @turns.size }
     }
   }
 
-spec fn has_won_within(moves: Size, attempt: Attempt) -> Bool {
-  attempt.best_win is some(best) and best <= moves
+  // Nothing that's done in a helped try gains, improves or loses a win of the player's own.
+  claim every method {
+    if old @is_helped { own_moves(self) == own_moves(old self) }
+  }
+
+spec fn has_won_as_well(is_helped: Bool, moves: Size, attempt: Attempt) -> Bool {
+  best = attempt.best_win else return false
+  if best.is_helped == is_helped { best.moves <= moves } else { is_helped }
+}
+
+// The fewest moves that have rung the bell in a try that wasn't helped.
+spec fn own_moves(attempt: Attempt) -> Size? {
+  if attempt.best_win is some(best) and not best.is_helped { best.moves } else { none }
 }
 
 spec fn first_board(attempt: Attempt) -> Board {
@@ -80,6 +110,7 @@ spec fn is_as_at(restart: Restart, attempt: Attempt) -> Bool {
     and attempt.turns == restart.turns
     and attempt.heirs == restart.heirs
     and attempt.selected == restart.selected
+    and attempt.is_helped == restart.is_helped
     and attempt.sliding is none
 }
 
@@ -96,8 +127,16 @@ spec fn heirs_of_step(before: Board, after: Board) -> [Size] {
 pub fn Attempt.new(take board: Board) -> Attempt {
   require not board.tools.is_empty()
   claim result.board == board and result.turns.is_empty() and result.best_win is none
+  claim not result.is_helped
 
   Attempt { board }
+}
+
+// Records that a clue has shown a move in this try.
+pub fn Attempt.note_help(edit self) {
+  claim self == Attempt { ..old self, is_helped: true }
+
+  @is_helped = true
 }
 
 pub fn Attempt.select_hand(edit self) {
@@ -181,7 +220,10 @@ pub fn Attempt.advance(edit self) {
   if not @board.step(move) { @sliding = none }
   @has_just_felt = @sliding is not none and @board.body != body_before
   if @board.body.living != body_before.living { @heirs.push(@board.body.living) }
-  if @board.has_rung and not had_rung { @best_win = min(@best_win else @turns.size, @turns.size) }
+  if @board.has_rung and not had_rung {
+    win = Win { is_helped: @is_helped, moves: @turns.size }
+    @best_win = min(@best_win else win, win)
+  }
 }
 
 pub fn Attempt.finish_slide(edit self) {
@@ -208,10 +250,11 @@ pub fn Attempt.finish_slide(edit self) {
   }
 }
 
-// Goes back to the level's start, as a step that can be undone.
+// Begins a fresh try at the level's start, as a step that can be undone.
 pub fn Attempt.restart(edit self) {
   require @sliding is none
   claim @board == first_board(old self) and @turns.is_empty() and @selected == :tool(0)
+  claim not @is_helped
 
   // It keeps what it sets aside. With no moves to set aside, it adds no step.
   claim if (old @turns).is_empty() {
@@ -228,6 +271,7 @@ pub fn Attempt.restart(edit self) {
       turns: @turns,
       heirs: @heirs,
       selected: @selected,
+      is_helped: @is_helped,
     }))
 
     @board = @turns[0].before
@@ -245,6 +289,7 @@ pub fn Attempt.undo(edit self) {
       and @selected == turn.move.piece
       and @turns + [turn] == old @turns
       and @restarts == old @restarts
+      and @is_helped == old @is_helped
       and @sliding is none
   } else if (old @restarts).last() is some(restart) {
     is_as_at(restart.value, self) and @restarts + [restart] == old @restarts
@@ -263,6 +308,7 @@ pub fn Attempt.undo(edit self) {
     @turns = restart.turns
     @heirs = restart.heirs
     @selected = restart.selected
+    @is_helped = restart.is_helped
   }
 }
 

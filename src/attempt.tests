@@ -71,6 +71,40 @@ test "a restart is undone exactly after a slide that ended on a touch" {
   expect attempt == before
 }
 
+// Wins the first level, by sliding the brush and then the new hand.
+fn Attempt.win(edit self, hand_moves: [Direction]) {
+  @push(:right)
+  @finish_slide()
+  @select_hand()
+  for direction in hand_moves {
+    @push(direction)
+    @finish_slide()
+  }
+}
+
+test "a win of my own beats a shorter one that was helped, whichever comes first" {
+  var attempt = first_level()
+  for is_helped in each([true, false], [false, true]) {
+    attempt.restart()
+    if is_helped { attempt.note_help() }
+    attempt.win(if is_helped { [:down] } else { [:up, :down] })
+    expect attempt.board.has_rung and attempt.best_win is not none
+  }
+
+  expect attempt.best_win == Win { is_helped: false, moves: 3 }
+}
+
+test "help outlasts an undone move, but not a restart, even with no moves" {
+  var attempt = first_level()
+  attempt.push(:right)
+  attempt.finish_slide()
+  attempt.note_help()
+  attempt.undo()
+  expect attempt.is_helped
+  attempt.restart()
+  expect attempt == first_level()
+}
+
 type Action = push(Direction) | select_next | restart
 
 test "undo takes back every move and every restart, in order" (level: u8, actions: List<Action>) {
@@ -97,4 +131,16 @@ test "undo takes back every move and every restart, in order" (level: u8, action
   at_start = attempt
   attempt.undo()
   expect attempt == at_start
+}
+
+test "undoing a restart brings back a try that's helped just if it was" {
+  var attempt = first_level()
+  attempt.push(:right)
+  attempt.finish_slide()
+  if each(false, true) { attempt.note_help() }
+  before = attempt
+  attempt.restart()
+  if each(false, true) { attempt.note_help() }
+  attempt.undo()
+  expect attempt == before
 }

@@ -112,9 +112,10 @@ fn header(app: App) {
 }
 
 table standing_mark(standing: Standing) -> Str {
-  :unsolved      => "·"
-  :solved        => "+"
-  :solved_in_par => "*"
+  :unsolved         => "·"
+  :solved_with_clue => "c"
+  :solved           => "+"
+  :solved_in_par    => "*"
 }
 
 fn level_mark(app: App, index: Size) -> Run {
@@ -208,14 +209,21 @@ fn status(app: App) -> Run {
 
 fn victory_news(app: App) -> Text {
   moves = app.attempt().turns.size
-  praise = if moves <= app.level().par() { ", which is par" } else { "" }
+  remark = if app.attempt().is_helped {
+    ", with a clue"
+  } else if moves <= app.level().par() {
+    ", which is par"
+  } else {
+    ""
+  }
+
   next = if app.is_finished() {
     "Every bell has rung. Give yourself a hand!"
   } else {
     "Press Enter to go on."
   }
 
-  "Ding! {moves_text(moves)}{praise}. {next}"
+  "Ding! {moves_text(moves)}{remark}. {next}"
 }
 
 fn clue_text(clue: Clue?, detail: Detail, board: Board) -> Text {

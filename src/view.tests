@@ -187,6 +187,15 @@ test "a worse win doesn't lower a mark" {
   expect marks(screen) == "*···········"
 }
 
+test "a win in a helped try earns a c, however few its moves" {
+  var player = Player.new(1)
+  player.app.attempt().note_help()
+  (typed, moves) = each(("dhs", 2), ("dhws", 3))
+  screen = player.press(typed)
+  expect status_line(screen) == "Ding! {moves} moves, with a clue. Press Enter to go on."
+  expect marks(screen) == "c···········"
+}
+
 test "Enter skips a level that has a mark, and does nothing on one whose bell is still" {
   var player = Player.new(2)
   expect player.press("dafdhwd").contains("which is par")
