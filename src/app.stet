@@ -3,7 +3,13 @@ import ./attempt { Attempt }
 import ./levels { Level }
 
 // Each level has an attempt of its own, which waits while the player looks at other levels.
-pub type App { attempts: List<Attempt>, pub readonly level_index: Size, pub help: Help? = none }
+pub type App {
+  attempts: List<Attempt>,
+  pub readonly level_index: Size,
+  pub help: Help? = none,
+  // When the view last ran, if it drew a clue's move then.
+  pub move_drawn_at: Duration? = none,
+}
 
 // What the player has asked to see. It stays until the next key. A clue begins as a nudge, and
 // gives its move away if it's asked for again.

@@ -136,3 +136,21 @@ test "only the latest clue is drawn, however the keys and the thinking overlap" 
   expect main() == 130
   expect last_screen().contains("Clue: 1 move to the bell, with no change of hands.")
 }
+
+test "a win is helped just if a move reached the terminal, however soon the next key came" {
+  run_as_written()
+  asking = each("c", "cc")
+  Stdin.after(1s, asking)
+  wait = each(0ms, 1ms, 5ms, 20ms, 1s)
+  if each(false, true) {
+    Stdin.after(1s + wait, "cdhs")
+  } else {
+    Stdin.after(1s + wait, "c")
+    Stdin.after(1s + wait + 1ms, "dhs")
+  }
+
+  Stdin.after(9s, "\x03")
+  expect main() == 130
+  remark = if Stdout.out.contains("the brush right.") { "with a clue" } else { "which is par" }
+  expect last_screen().contains("Ding! 2 moves, {remark}.")
+}

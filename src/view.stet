@@ -41,6 +41,9 @@ const dim = Style { dim: true }
 
 // This runs again after every key or timer, so change the state only inside a handler.
 pub fn show(edit app: App) {
+  // This comes before the keys, which may leave the try that the move was shown in.
+  note_move_seen(edit app)
+
   // The timer is named after its pace, so that a new pace takes effect at once.
   pace = if app.attempt().has_just_felt { touch_time } else { step_time }
   if app.attempt().sliding is not none and ui.every("slide {pace}", pace) {
@@ -51,7 +54,19 @@ pub fn show(edit app: App) {
     has_room = columns >= screen_columns and rows >= screen_rows
     keys.handle(edit app, has_room)
     if has_room { centered(() => game_screen(app)) } else { cramped_screen(app) }
+    app.move_drawn_at = if has_room and has_move_to_show(app) { ui.elapsed() } else { none }
   })
+}
+
+// Keys that arrive together are handled at one instant, and only its last pass reaches the screen.
+// So a move was seen just if time has gone by since the last pass drew it. That needs no handler,
+// since noting it twice changes nothing.
+fn note_move_seen(edit app: App) {
+  if app.move_drawn_at is some(drawn_at) and drawn_at < ui.elapsed() { app.attempt().note_help() }
+}
+
+fn has_move_to_show(app: App) -> Bool {
+  app.help is some(:clue(:move)) and Thinker.answer() is some(:way(_))
 }
 
 fn centered(content: fn()) {

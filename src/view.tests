@@ -16,9 +16,12 @@ fn Player.new(level_number: Size) -> Player {
   Player { app: App.new(level_number - 1), session: ui.Session.new((80, 24)) }
 }
 
+// As on a terminal, some time goes by between a frame and whatever comes next.
 fn Player.look(edit self) -> Text {
   edit app = @app
-  @session.render((edit provider) => with ui.View = edit provider { show(edit app) }).text()
+  frame = @session.render((edit provider) => with ui.View = edit provider { show(edit app) })
+  @session.advance(1us)
+  frame.text()
 }
 
 fn Player.wait(edit self, time: Duration) -> Text {
@@ -261,8 +264,8 @@ test "a clue gives a nudge and then a move, from the position on the board" {
   expect player.status_after("dhwc")
     == "Clue: 1 move to the bell, with no change of hands. C again for a move."
   expect player.status_after("c") == "Clue: slide your hand down."
-  expect player.status_after("s") == "Ding! 3 moves. Press Enter to go on."
-  expect player.status_after("c") == "Ding! 3 moves. Press Enter to go on."
+  expect player.status_after("s") == "Ding! 3 moves, with a clue. Press Enter to go on."
+  expect player.status_after("c") == "Ding! 3 moves, with a clue. Press Enter to go on."
 }
 
 test "a clue breaks ties by piece, and then by direction" {
@@ -347,13 +350,129 @@ test "C thinks about nothing after the bell, on the rules page or in a small win
   expect Thinker.take_question() is none and player.app.help is none
 }
 
-test "asking for a clue changes nothing in the game" {
+test "asking for a clue changes nothing in the game, except that its move makes the try helped" {
   var player = Player.new(1)
   _ = player.press(each("", "dhsrd", "drshwad"))
-  before = player.app
-  _ = player.press(each("c", "cc"))
-  player.app.help = none
-  expect player.app == before
+  var expected = copy player.app
+  if player.status_after(each("c", "cc")).starts_with("Clue: slide") {
+    expected.attempt().note_help()
+  }
+
+  _ = player.press("x")
+  expect player.app == expected
+}
+
+const own_win = "Ding! 2 moves, which is par. Press Enter to go on."
+const helped_win = "Ding! 2 moves, with a clue. Press Enter to go on."
+
+// Types each run of keys at once, and waits for any clue before the next. Spaces part the runs.
+fn Player.play(edit self, runs: Str) -> Text {
+  for typed in runs.words() { _ = @press(typed) }
+  @look()
+}
+
+fn screen_after_play(runs: Str) -> Text {
+  var player = Player.new(1)
+  player.play(runs)
+}
+
+test "a c lets Enter go on, and is replaced by a win of my own" {
+  var player = Player.new(1)
+  expect status_line(player.play("c c")) == "Clue: slide the brush right."
+  expect player.status_after("dhs") == helped_win and marks(player.look()) == "c···········"
+  expect player.press("\r").contains("2. Mirror image")
+  expect player.status_after("prdhs") == own_win and marks(player.look()) == "*···········"
+}
+
+test "nudges are free" {
+  screen = screen_after_play("c d c h c s")
+  expect status_line(screen) == own_win and marks(screen) == "*···········"
+}
+
+test "a try stays helped when its moves are undone" {
+  var player = Player.new(1)
+  expect status_line(player.play("d c c")) == "Clue: slide your hand down."
+  expect player.status_after("udhws") == "Ding! 3 moves, with a clue. Press Enter to go on."
+  expect marks(player.look()) == "c···········"
+}
+
+test "R begins a fresh try, even at Moves 0" {
+  screen = screen_after_play("c c rdhws")
+  expect status_line(screen) == "Ding! 3 moves. Press Enter to go on."
+  expect marks(screen) == "+···········"
+}
+
+test "a clue that says to undo is free" {
+  var player = Player.new(1)
+  expect status_line(player.play("shwad c c"))
+    == "Clue: there's no way to the bell from here. Undo 3 moves."
+  expect marks(player.press("uuuudhs")) == "*···········"
+}
+
+test "so is one that can't tell" {
+  var player = Player.new(1)
+  _ = player.type_ahead("sdcc")
+  question = Thinker.take_question() else panic("nothing was asked")
+  Thinker.settle(question.answer(limit: 1))
+  expect status_line(player.look()).starts_with("Clue: I can't tell")
+  expect player.status_after("uudhs") == own_win
+}
+
+test "each level has a try of its own, which waits for it" {
+  var player = Player.new(2)
+  expect status_line(player.play("c c")) == "Clue: slide feather 1 right."
+  expect player.status_after("pdhs") == own_win
+  expect player.status_after("nda\tdhwd") == "Ding! 5 moves, with a clue. Press Enter to go on."
+  expect marks(player.look()) == "*c··········"
+}
+
+test "a move is free if I end the thinking before it appears" {
+  screen = screen_after(12, "hwiw" + "cch" + "uubdwidwadhdiahdwbaha")
+  expect status_line(screen) == "Ding! 12 moves, which is par. Press Enter to go on."
+  expect marks(screen) == "···········*"
+}
+
+test "a move is free if it's ready, but a key comes before it's drawn" {
+  expect status_line(screen_after_play("c cdhs")) == own_win
+
+  var player = Player.new(1)
+  _ = player.type_ahead("cc")
+  question = Thinker.take_question() else panic("nothing was asked")
+  Thinker.settle(question.answer())
+  expect player.status_after("dhs") == own_win
+}
+
+test "a move that's ready in a small window counts only if the window grows to show it" {
+  var player = Player.new(1)
+  _ = player.type_ahead("cc")
+  player.session.resize((79, 24))
+  _ = player.press("")
+  is_cleared = each(false, true)
+  if is_cleared { _ = player.press("x") }
+  player.session.resize((80, 24))
+  expect player.look().contains("Clue: slide") == not is_cleared
+  expect player.status_after("dhs") == if is_cleared { own_win } else { helped_win }
+}
+
+test "a move that was shown still counts once the window has shrunk" {
+  var player = Player.new(1)
+  _ = player.press("cc")
+  player.session.resize((79, 24))
+  _ = player.press("x")
+  player.session.resize((80, 24))
+  expect player.status_after("dhs") == helped_win
+}
+
+test "undoing a restart goes back to the earlier try, helped or not" {
+  expect status_line(screen_after_play("d cc " + each("ru", "rru", "rsuu") + "hs")) == helped_win
+  expect status_line(screen_after_play("dr cc uhs")) == own_win
+  expect status_line(screen_after_play("cc dhs rdhs uuu")) == helped_win
+  expect status_line(screen_after_play("dhsr cc dhs uuu")) == own_win
+}
+
+test "a helped win in par neither raises a mark nor lowers one" {
+  (runs, mark) = each(("dhws r cc dhs", "+"), ("cc dhs r dhws", "+"), ("dhs uu cc dhs", "*"))
+  expect marks(screen_after_play(runs)) == "{mark}···········"
 }
 
 test "a key closes the rules, and does nothing else" {

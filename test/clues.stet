@@ -38,7 +38,7 @@ fn follow_a_long_way() {
     game.expect_after("c", "Clue: slide ")
   }
 
-  game.wait_for("Ding! 35 moves.")
+  game.wait_for("Ding! 35 moves, with a clue.")
   game.quit()
 }
 
