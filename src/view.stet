@@ -23,6 +23,7 @@ const touch_time = 140ms
 
 const rules = """
   Slide your living hand into the bell.
+  Marks: * won in par, + over par, c with a clue.
 
   A piece slides until something stops it. When a
   tool meets a number, that finger feels it: B1 is

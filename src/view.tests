@@ -481,6 +481,12 @@ test "a key closes the rules, and does nothing else" {
   expect screen_after(1, each("?d", "??", "?x")) == screen_after(1, "")
 }
 
+test "the rules say what the three marks mean, and still fit" {
+  screen = screen_after(1, "?")
+  expect screen.contains("Marks: * won in par, + over par, c with a clue.")
+  expect screen.contains("Press a key to go back.") and not screen.contains("…")
+}
+
 // Shift-Right, Ctrl-X and Shift-Tab.
 test "a key with a modifier closes the rules too, and makes no move" {
   key = each("\x1b[1;2C", "\x18", "\x1b[Z")
