@@ -651,16 +651,21 @@ test "slides along those lanes pass ownership many times, and back to where it w
   expect (every count in 0..=4 { handovers.has(count) }) and has_come_back
 }
 
-// A move, or a restart if it has no direction, with the position and the piece held just before it.
-type PlainStep { before: Model, held: Piece, direction: Direction? }
+// A move, or a restart if it has no direction, with the position, the piece held and the try just
+// before it.
+type PlainStep { before: Model, held: Piece, try_number: Int, direction: Direction? }
 
 // One level of a plain model of the game's keys. It keeps every step in one list, and the number
-// of moves of every win in another.
+// of moves of every win in others. Each R begins a try with a new number.
 type PlainLevel {
   now: Model,
   past: List<PlainStep> = [],
   held: Piece = :tool(0),
-  wins: List<Int> = [],
+  try_number: Int = 0,
+  restart_count: Int = 0,
+  helped_tries: List<Int> = [],
+  own_wins: List<Int> = [],
+  helped_wins: List<Int> = [],
 }
 
 type PlainGame { levels: List<PlainLevel>, at: Int, shows_rules: Bool = false }
@@ -670,8 +675,21 @@ fn plain_level(index: Int) -> PlainLevel { PlainLevel { now: Model.of(levels.all
 fn PlainLevel.slide(edit self, direction: Direction) {
   before = @now
   @now.slide(Move { piece: @held, direction })
-  if @now != before { @past.push(PlainStep { before, held: @held, direction }) }
-  if @now.has_rung and not before.has_rung { @wins.push(@moves().size) }
+  if @now != before {
+    @past.push(PlainStep { before, held: @held, try_number: @try_number, direction })
+  }
+
+  if @now.has_rung and not before.has_rung {
+    if @is_helped() { @helped_wins.push(@moves().size) } else { @own_wins.push(@moves().size) }
+  }
+}
+
+fn PlainLevel.is_helped(self) -> Bool { @helped_tries.has(@try_number) }
+
+fn PlainLevel.mark(self, par: Int) -> Str {
+  if @own_wins.has(par) { return "*" }
+  if not @own_wins.is_empty() { return "+" }
+  if @helped_wins.is_empty() { "·" } else { "c" }
 }
 
 // The moves since the latest restart.
@@ -705,12 +723,14 @@ fn PlainGame.new(at: Int) -> PlainGame {
 
 fn PlainGame.marks(self) -> Text {
   var text = ""
-  for at, level in @levels {
-    is_in_par = level.wins.has(levels.all[at].par())
-    text.add(if is_in_par { "*" } else if level.wins.is_empty() { "·" } else { "+" })
-  }
-
+  for at, level in @levels { text.add(level.mark(levels.all[at].par())) }
   text
+}
+
+// The model works out no clues. It goes by what the player can read.
+fn PlainGame.see(edit self, screen: Str) {
+  edit level = @levels[@at]
+  if screen.contains("Clue: slide") { level.helped_tries.push(level.try_number) }
 }
 
 fn PlainGame.press(edit self, key: Char, has_room: Bool) {
@@ -729,20 +749,28 @@ fn PlainGame.press(edit self, key: Char, has_room: Bool) {
     'u' => if level.past.pop() is some(step) {
       level.now = step.before
       level.held = step.held
+      level.try_number = step.try_number
     }
     'r' => {
       if not level.moves().is_empty() {
-        level.past.push(PlainStep { before: level.now, held: level.held, direction: none })
+        level.past.push(PlainStep {
+          before: level.now,
+          held: level.held,
+          try_number: level.try_number,
+          direction: none,
+        })
       }
 
       level.now = plain_level(@at).now
       level.held = :tool(0)
+      level.restart_count += 1
+      level.try_number = level.restart_count
     }
     'n' => @at = (@at + 1) % @levels.size
     'p' => @at = (@at + @levels.size - 1) % @levels.size
     '\r' => if level.now.has_rung {
       for _ in 0..@levels.size {
-        if not @levels[@at].wins.is_empty() { @at = (@at + 1) % @levels.size }
+        if @marks().char_list()[@at] != '·' { @at = (@at + 1) % @levels.size }
       }
     }
     '?' => @shows_rules = true
@@ -818,6 +846,59 @@ test "marks and Enter go by the best wins, as they do in a plain game" (seed: u6
     expect screen.contains("which is par")
       == (level.now.has_rung and level.moves().size == levels.all[game.at].par())
   }
+}
+
+// Wins in the first two levels, in par and over it, that don't begin with a restart.
+const wins_from_the_start: List<List<Text>> = [["bdhs", "bdhws"], ["h\tdafdhwd", "h\tdafdhwswd"]]
+
+// Plays at random among clues, wins, undos and restarts, and checks each screen against a plain
+// game. A clue may be left unanswered, or be answered in a small window. Returns the marks.
+fn check_play_with_clues(seed: u64) -> Text {
+  others: List<Text> = ["c", "c", "cc", "cc", "cc", "u", "uuu", "uuuuuuu", "r", "r", "d", "?"]
+  var rng = random.new(seed), player = Player.new(1), game = PlainGame.new(0)
+  for _ in 0..20 {
+    other_level: Text = if game.at == 0 { "n" } else { "p" }
+    choosable = wins_from_the_start[game.at] + wins_from_the_start[game.at] + others + [other_level]
+    typed = choosable[rng.below(choosable.size)]
+    for key in typed.chars { game.press(key, true) }
+    game.see(player.type_ahead(typed))
+    match rng.below(6) {
+      0 => {}
+      1 => {
+        player.session.resize((79, 24))
+        game.see(player.press(""))
+        if rng.below(2) == 0 {
+          game.press('x', false)
+          game.see(player.press("x"))
+        }
+
+        player.session.resize((80, 24))
+      }
+      else => game.see(player.press(""))
+    }
+
+    screen = player.look()
+    game.see(screen)
+    level = game.levels[game.at]
+    is_in_par = level.moves().size == levels.all[game.at].par()
+    expect marks(screen) == game.marks()
+    expect status_line(screen).contains("with a clue") == (level.now.has_rung and level.is_helped())
+    expect screen.contains("which is par")
+      == (level.now.has_rung and is_in_par and not level.is_helped())
+  }
+
+  game.marks()
+}
+
+test "a win is helped just if its try was shown a move, as in a plain game" (seed: u64) {
+  set_time_limit(120s)
+  _ = check_play_with_clues(seed)
+}
+
+test "that play earns each of the marks" {
+  set_time_limit(120s)
+  earned = List.filled_by(20, seed => check_play_with_clues(u64(seed))).join("")
+  expect ["c", "+", "*"].all(mark => earned.contains(mark))
 }
 
 test "those phrases do win, in par and over it" {
