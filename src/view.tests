@@ -475,6 +475,31 @@ test "a helped win in par neither raises a mark nor lowers one" {
   expect marks(screen_after_play(runs)) == "{mark}···········"
 }
 
+// Holds the piece that a clue names, as the legend shows it, and slides it the way that it says.
+fn Player.follow(edit self, clue: Str) -> Text {
+  move = clue.strip_prefix("Clue: slide ") else panic("{clue} isn't a move")
+  (piece, some(way)) = move.trim_suffix(".").cut_last(' ') else panic("{clue} has no direction")
+  direction = Direction.from_name(way) else panic("{way} isn't a direction")
+  var screen = @press("h")
+  while not rest_of_line(screen, "> ").ends_with(piece) { screen = @press("\t") }
+  @press(slide_key(direction))
+}
+
+test "following the clues through the whole game earns twelve c's" {
+  set_time_limit(120s)
+  var player = Player.new(1)
+  for level in levels.all {
+    for _ in 0..level.par() { _ = player.follow(player.status_after("cc")) }
+    _ = player.press("\r")
+  }
+
+  expect status_line(player.look())
+    == "Ding! 12 moves, with a clue. Every bell has rung. Give yourself a hand!"
+  expect marks(player.look()) == "cccccccccccc"
+  screen = player.press("?")
+  expect rules.lines().all(line => screen.contains(line))
+}
+
 test "a key closes the rules, and does nothing else" {
   screen = screen_after(1, "?")
   expect rules.lines().all(line => screen.contains(line))

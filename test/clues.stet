@@ -95,7 +95,21 @@ fn quit_while_thinking(key: Str, code: Int) {
   if Clock.monotonic() - started > reaction_time { panic("it was slow to quit") }
 }
 
+// The view tells what was seen by the clock, so this needs a real one. Each key comes as soon as
+// the line before it has been read.
+fn count_only_moves_that_are_drawn() {
+  var game = Game.start(1, patience)
+  game.expect_after("cc", "Clue: slide the brush right.")
+  game.expect_after("dhs", "Ding! 2 moves, with a clue.")
+  game.expect_after("rc", "C again for a move.")
+  game.expect_after("cdhs", "Ding! 2 moves, which is par.")
+  game.expect_after("phwiwcch" + "uubdwidwadhdiahdwbaha", "Ding! 12 moves, which is par.")
+  game.wait_for("*··········*")
+  game.quit()
+}
+
 fn main() {
+  count_only_moves_that_are_drawn()
   follow_a_long_way()
   settle_large_searches()
   give_up_and_abandon()
