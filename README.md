@@ -30,13 +30,16 @@ It needs a UTF-8 terminal of at least 80 by 24. It saves nothing, and every leve
   The old hand goes limp where it is, even in the middle of a slide, and forgets its touches. If
   that happens more than once in a slide, the status line names each owner in order.
 - Only tools pass a grille `┼┼`. Gates `╬╬` are open while any hand lies on a plate `()`.
-- Slide your living hand into the bell `▟▙` to win. Par is the fewest moves that can do it. The top
-  line marks each level's best win with `+`, or with `*` if it was in par. No undo, restart or worse
-  win lowers a mark, and it lasts until you quit.
+- Slide your living hand into the bell `▟▙` to win. Par is the fewest moves that can do it.
+- The top line marks each level's best win: `*` if you won by yourself in par, `+` if you did in
+  more moves, and `c`, the least, if you won with a clue. No undo, restart or worse win lowers a
+  mark, and it lasts until you quit.
+- A win is with a clue if a clue showed you a move in that try, whether or not you made it. Nudges
+  and advice to undo are free. R begins a fresh try, and undoing that goes back to the earlier one.
 - A restart loses nothing. At Moves 0, U takes it back, and further undos go on back from there.
-- C thinks from where you are. It gives the fewest moves to the bell and your next hand, and C again
-  gives the first move. If there's no way, it says how many moves to undo. Any other key clears the
-  clue, or stops the thinking.
+- C thinks from where you are. It nudges you with the fewest moves to the bell and your next hand,
+  and C again gives the first move. If there's no way, it says how many moves to undo. Any other key
+  clears the clue, or stops the thinking.
 - A clue gives up once it has tried 500,000 different positions, which takes a few seconds. It then
   sends you back to a position from which it can find a way, which may be further than you need.
 
@@ -70,8 +73,13 @@ These hold on any board, and not just in the twelve levels. A slide is made of s
   that had any moves. With no move to take back, undo restores the latest such play: its board,
   moves, last handovers and held piece. Each undo takes just one step out of the history, and
   nothing else loses any.
-- **Best wins.** A win is recorded by the step that rings the bell. A level's fewest moves to win
-  never go up or get lost, and change only at such a step, to that win's number of moves.
+- **Best wins.** A win is recorded by the step that rings the bell. A level's best win never gets
+  worse or lost, and changes only at such a step, to that win. Any win of your own is better than a
+  helped one, and otherwise fewer moves are.
+- **Help.** Once a try is noted as helped, it stays so, and nothing done in it changes your best win
+  of your own. Nothing else makes a try helped. A restart begins one that isn't, and undoing that
+  brings back the earlier try, helped or not. A level ranks above `c` if and only if its best win is
+  your own. That help is noted just when a move is on the screen is only tested.
 - **Handovers.** A move begins a new list of them, and each step adds the hand that it made yours,
   if there is one, and nothing else. Undo brings back the list of the move before.
 - **Clues.** When a clue gives a count, no fewer moves ring the bell. When it says that there's no
@@ -81,9 +89,9 @@ These hold on any board, and not just in the twelve levels. A slide is made of s
   piece, history or best win.
 
 The proofs begin with a board that has been read from its plan, and with a request to push, pick,
-undo, restart or give a clue. They end with the board, the records or the clue that result, so they
-say nothing about the keys or the screen. They don't rule out a panic either: indexes and sums are
-checked at run time.
+undo, restart, give a clue or note help. They end with the board, the records or the clue that
+result, so they say nothing about the keys or the screen. They don't rule out a panic either:
+indexes and sums are checked at run time.
 
 ## What's only tested
 - Plans are read correctly, and no level starts with a match. Every level can be won, none in fewer
@@ -104,6 +112,8 @@ checked at run time.
   same handovers.
 - The status line names every hand that was yours during the last slide, in order, whenever it tells
   of a handover.
+- A try is helped just when a clue's move has been drawn in it, however soon the next key comes and
+  whatever the window's size. Random play with clues is compared with the plain model.
 - The marks show the best wins, Enter and "Every bell has rung" go by the marks, and the `Ding!` line
   goes by the win on the board.
 - A key that isn't in the table, such as one with Alt, does nothing to the game.
