@@ -57,8 +57,8 @@ These hold on any board, and not just in the twelve levels. A slide is made of s
 - **One hand.** Exactly one hand is alive.
 - **Sliding.** A step moves just the chosen piece, by one cell, the way it was pushed. It does so if
   and only if the bell hasn't rung and no wall, bell, closed gate or other piece is in the way, nor
-  a grille for a hand. A slide goes on until then, or until the sliding hand goes limp, and always
-  ends. A limp hand never moves, and no two pieces overlap.
+  a grille for a hand. A slide goes on until the piece is blocked or the sliding hand goes limp, and
+  always ends. A limp hand never moves, and no two pieces overlap.
 - **Gates.** They're open if and only if a hand is on a plate or a piece is in a gateway.
 - **Touches.** A step touches just the fingers that have a tool at their tip that wasn't there
   before, thumb first. Each hand keeps its last three, except that one that goes limp forgets.
@@ -66,41 +66,45 @@ These hold on any board, and not just in the twelve levels. A slide is made of s
   matches the last three touches in kind, finger and order. No single match is left waiting, and a
   push that moves nothing changes no touches and no ownership.
 - **The bell.** It rings if and only if the living hand is pushed into it, and then nothing slides.
-- **Undo.** Every move that changes the board keeps the board from before it, and undo restores just
-  that, with the piece that moved held, even in the middle of a slide. However a level is played,
-  undoing every move leads back to its start.
-- **Restart.** It goes to the level's start with no moves, and keeps the play that it set aside, if
-  that had any moves. With no move to take back, undo restores the latest such play: its board,
-  moves, last handovers and held piece. Each undo takes just one step out of the history, and
-  nothing else loses any.
-- **Best wins.** A win is recorded by the step that rings the bell. A level's best win never gets
-  worse or lost, and changes only at such a step, to that win. Any win of your own is better than a
-  helped one, and otherwise fewer moves are.
-- **Help.** Once a try is noted as helped, it stays so, and nothing done in it changes your best win
-  of your own. Nothing else makes a try helped. A restart begins one that isn't, and undoing that
-  brings back the earlier try, helped or not. A level ranks above `c` if and only if its best win is
-  your own. That help is noted just when a move is on the screen is only tested.
-- **Handovers.** A move begins a new list of them, and each step adds the hand that it made yours,
-  if there is one, and nothing else. Undo brings back the list of the move before.
-- **Clues.** When a clue gives a count, no fewer moves ring the bell. When it says that there's no
-  way, there's none. That its way does ring the bell is checked on every call, by playing it. So its
-  move brings the fewest moves down by exactly one. That it doesn't just give up is only tested.
+- **Undo.** Undoing a move brings back the board from just before it, and you hold the piece that
+  moved. However a level is played, undoing every move leads back to its start.
+- **Restart.** It goes to the level's start, and sets your try aside if that had any moves. At
+  Moves 0, undo brings back the latest such try: its board, moves, last handovers and held piece.
+  Each undo takes back just one move or restart, and nothing else shortens the history.
+- **Best wins.** A win is recorded as the bell rings. Only a better win replaces a level's best, and
+  no move, undo or restart loses it. Any win of your own is better than a helped one, and otherwise
+  fewer moves are.
+- **Help.** Nothing done in a helped try changes your best win of your own, and a level earns more
+  than `c` if and only if its best win is your own. Making or undoing a move never changes whether
+  a try is helped. A restart begins one that isn't, and undoing the restart brings back the earlier
+  try, helped or not. That a try becomes helped just when a clue shows a move is only tested, and
+  so is the choice between `+` and `*`.
+- **Handovers.** Each move records the hands that it made yours, in order, and no others. Undo
+  brings back the record of the move before.
+- **Clues.** When a clue says how many moves it is to the bell, no fewer will do. When it says that
+  there's no way, there's none. That its way does ring the bell is checked on every call, by playing
+  it. So its move brings the fewest moves down by exactly one. The next hand that it names, how many
+  moves it says to undo, and that it doesn't just give up are only tested.
 - **Asking.** With no slide under way, asking for a clue changes no level's board, touches, held
   piece, history or best win.
 
-The proofs begin with a board that has been read from its plan, and with a request to push, pick,
-undo, restart, give a clue or note help. They end with the board, the records or the clue that
-result, so they say nothing about the keys or the screen. They don't rule out a panic either:
-indexes and sums are checked at run time.
+The proofs cover what happens within one level, once its plan has been read. They leave out:
+- The keys and the screen.
+- Changing levels. That a level keeps its history, help and best win while you're away is only
+  tested.
+- Whether a slide goes the same way unwatched, when a key hurries it along or a clue tries it out.
+  That's only tested, and the rules on handovers and clues rely on it.
+- Panics. Indexes and sums are checked at run time.
 
 ## What's only tested
 - Plans are read correctly, and no level starts with a match. Every level can be won, none in fewer
   moves than par (by a search of all shorter games), and none without changing hands (by a search
   of everywhere that the first hand could get to).
 - A clue breaks ties in the right order, names the right next hand and asks for the fewest undos. It
-  gives up only past its limit, and then sends you no further back than the level's known solution,
-  to where it finds a way. Following the clues wins. These are compared with a full map of small
-  random rooms, under many limits.
+  gives up only past its limit. It may then ask for more undos than you need, even if it says that
+  there's no way. But it sends you no further back than the level's known solution, and to where it
+  finds a way. Following the clues wins. These are compared with a full map of small random rooms,
+  under many limits.
 - The clue on the screen is the one for the board on the screen, and an abandoned one never turns
   up. Keys work within a fifth of a second while it thinks.
 - The hardest clues that we know of take under 10 seconds and 300 MB, even after 10,000 moves.
