@@ -6,14 +6,14 @@ import ./levels { Level }
 pub type App {
   attempts: List<Attempt>,
   pub readonly level_index: Size,
-  pub help: Help? = none,
+  pub notice: Notice? = none,
   // When the view last ran, if it drew a clue's move then.
   pub move_drawn_at: Duration? = none,
 }
 
 // What the player has asked to see. It stays until the next key. A clue begins as a nudge, and
 // gives its move away if it's asked for again.
-pub type Help = clue(Detail) | rules
+pub type Notice = clue(Detail) | rules
 
 pub type Detail = nudge | move
 

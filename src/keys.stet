@@ -59,7 +59,7 @@ pub fn handle(edit app: App, can_play: Bool) {
     }
 
     // The rules cover the board, so a key there just closes them.
-    is_board_in_view = can_play and app.help != :rules
+    is_board_in_view = can_play and app.notice != :rules
     obey(edit app, if is_board_in_view or command is :quit { command } else { :dismiss })
     true
   })
@@ -73,12 +73,12 @@ fn obey(edit app: App, command: Command) {
 
   // A quick player never waits for a slide, and gets the same result as one who watches it.
   app.attempt().finish_slide()
-  if command is :ask_for_clue and app.help is some(:clue(_)) {
-    app.help = :clue(:move)
+  if command is :ask_for_clue and app.notice is some(:clue(_)) {
+    app.notice = :clue(:move)
     return
   }
 
-  app.help = none
+  app.notice = none
   Thinker.forget()
   match command {
     :slide(direction) => app.attempt().push(direction)
@@ -90,7 +90,7 @@ fn obey(edit app: App, command: Command) {
     :change_level(count) => app.move_by_levels(count)
     :carry_on => app.carry_on()
     :ask_for_clue => begin_clue(edit app)
-    :show_rules => app.help = :rules
+    :show_rules => app.notice = :rules
     :dismiss => {}
     :quit => ui.quit()
   }
@@ -98,6 +98,6 @@ fn obey(edit app: App, command: Command) {
 
 fn begin_clue(edit app: App) {
   if app.attempt().board.has_rung { return }
-  app.help = :clue(:nudge)
+  app.notice = :clue(:nudge)
   Thinker.ask(Frozen.of(Question.new(app.level(), app.attempt())))
 }

@@ -67,7 +67,7 @@ fn note_move_seen(edit app: App) {
 }
 
 fn has_move_to_show(app: App) -> Bool {
-  app.help is some(:clue(:move)) and Thinker.answer() is some(:way(_))
+  app.notice is some(:clue(:move)) and Thinker.answer() is some(:way(_))
 }
 
 fn centered(content: fn()) {
@@ -93,7 +93,7 @@ fn cramped_screen(app: App) {
 fn game_screen(app: App) {
   header(app)
   ui.row(height: :fixed(board_rows), gap: 1, () => {
-    if app.help is some(:rules) {
+    if app.notice is some(:rules) {
       ui.panel("Rules", width: :fixed(board_columns), padding: (1, 0), () => ui.text(rules))
     } else {
       ui.canvas(width: :fixed(board_columns), (edit frame) => draw_board(edit frame, app.attempt()))
@@ -207,7 +207,7 @@ fn status(app: App) -> Run {
     return Run { text: victory_news(app), style: Style { ..bold, color: :yellow } }
   }
 
-  if app.help is some(:clue(detail)) {
+  if app.notice is some(:clue(detail)) {
     return Run {
       text: clue_text(Thinker.answer(), detail, board),
       style: Style { ..bold, color: :cyan },

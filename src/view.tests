@@ -347,7 +347,7 @@ test "C thinks about nothing after the bell, on the rules page or in a small win
   (typed, size) = each(("dhsc", (80, 24)), ("?c", (80, 24)), ("c", (79, 24)))
   player.session.resize(size)
   _ = player.type_ahead(typed)
-  expect Thinker.take_question() is none and player.app.help is none
+  expect Thinker.take_question() is none and player.app.notice is none
 }
 
 test "asking for a clue changes nothing in the game, except that its move makes the try helped" {
@@ -836,7 +836,7 @@ test "any keys, at any speed, do just what they do in a plain game" (seed: u64) 
     expect game.shows_rules or shows_board(screen, player.app.attempt())
     if player.app.attempt().sliding is not none { continue }
     expect marks(screen) == game.marks()
-    if player.app.help is not some(:clue(_)) {
+    if player.app.notice is not some(:clue(_)) {
       expect is_right_status(status_line(screen), level.now, level.last_owners())
     }
   }
