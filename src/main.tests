@@ -20,6 +20,11 @@ test "q quits, and the terminal is put back" {
   expect Stdout.out.contains("tingles")
 }
 
+test "a slip onto Q after a win doesn't end the game" {
+  screen = screen_after(["dhs", "q", each("w", "q", "\x1b[E"), "y", "uu"])
+  expect screen.contains("*···········   Moves 0 ")
+}
+
 test "Ctrl-C isn't a success" {
   run_as_written()
   Stdin.after(1s, "\x03")

@@ -367,7 +367,7 @@ const helped_win = "Ding! 2 moves, with a clue. Press Enter to go on."
 
 // Types each run of keys at once, and waits for any clue before the next. Spaces part the runs.
 fn Player.play(edit self, runs: Str) -> Text {
-  for typed in runs.words() { _ = @press(typed) }
+  for typed in runs.split(' ') { _ = @press(typed) }
   @look()
 }
 
@@ -535,6 +535,64 @@ test "a window that's too small pauses the game, but Q still quits" {
 
   player.session.resize((1, 1))
   _ = player.press("q")
+  expect player.session.has_quit()
+}
+
+const asks_to_quit = "Quit? Y quits, and loses your marks and moves. Any other key goes back."
+
+test "Q quits at once if there's nothing to lose" {
+  var player = Player.new(1)
+  _ = player.play(each("q", "Q", "a\tc q", "d u q", "cc q", "r q"))
+  expect player.session.has_quit()
+}
+
+test "Q asks first if there's a mark, or a move or a restart in any level" {
+  var player = Player.new(1)
+  before = player.play(each("d", "dr", "dn", "drn", "dhsuu", "dhsuun", "cc dhsuu"))
+  expect player.status_after("q") == asks_to_quit and not player.session.has_quit()
+  expect player.press("x") == before
+  _ = player.press(each("qy", "QY"))
+  expect player.session.has_quit()
+}
+
+test "the question comes ahead of a win, and any other key only takes it away" {
+  var player = Player.new(1)
+  won = player.press("dhs")
+  expect player.status_after("q") == asks_to_quit
+
+  // The last three are Ctrl-Y, Alt-Y and the keypad's middle key.
+  expect player.press(each("u", "q", "r", "n", "c", "?", "\r", "\x19", "\x1by", "\x1b[E")) == won
+  expect player.press("y") == won and not player.session.has_quit()
+}
+
+test "the question comes ahead of a tie, and ends a clue" {
+  var player = Player.new(5)
+  tie = player.press("d")
+  _ = if each(false, true) { player.press("c") } else { player.type_ahead("cc") }
+  expect player.status_after("q") == asks_to_quit
+  expect player.press("c") == tie
+}
+
+test "a paste doesn't answer the question" {
+  var player = Player.new(1)
+  expect player.status_after("dq\x1b[200~y\x1b[201~") == asks_to_quit
+  expect not player.session.has_quit()
+}
+
+test "Q only closes the rules" {
+  var player = Player.new(1)
+  before = player.press(each("", "dhs"))
+  expect player.play("? q") == before and not player.session.has_quit()
+}
+
+test "a small window asks under the touches, even if it's hiding the rules" {
+  var player = Player.new(1)
+  _ = player.press(each("d", "d?"))
+  player.session.resize((60, 20))
+  lines = player.press("q").lines().map(line => copy line.trim())
+  expect lines[..2] == ["Ada  -- -- --", "Leo  B3 B4 B5  YOU"]
+  expect lines[2..].join(" ").trim() == asks_to_quit and not player.session.has_quit()
+  _ = player.press("y")
   expect player.session.has_quit()
 }
 
