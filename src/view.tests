@@ -751,7 +751,13 @@ type PlainLevel {
   helped_wins: List<Int> = [],
 }
 
-type PlainGame { levels: List<PlainLevel>, at: Int, shows_rules: Bool = false }
+type PlainGame {
+  levels: List<PlainLevel>,
+  at: Int,
+  shows_rules: Bool = false,
+  is_asking: Bool = false,
+  has_quit: Bool = false,
+}
 
 fn plain_level(index: Int) -> PlainLevel { PlainLevel { now: Model.of(levels.all[index].start()) } }
 
@@ -817,7 +823,18 @@ fn PlainGame.see(edit self, screen: Str) {
 }
 
 fn PlainGame.press(edit self, key: Char, has_room: Bool) {
-  if replace(edit @shows_rules, false) or not has_room { return }
+  if replace(edit @is_asking, false) {
+    @has_quit = key == 'y'
+    return
+  }
+
+  if replace(edit @shows_rules, false) and has_room { return }
+  if key == 'q' {
+    @is_asking = @marks() != "············" or @levels.any(level => not level.past.is_empty())
+    @has_quit = not @is_asking
+  }
+
+  if not has_room { return }
   edit level = @levels[@at]
   match key {
     'w' => level.slide(:up)
@@ -898,6 +915,41 @@ test "any keys, at any speed, do just what they do in a plain game" (seed: u64) 
       expect is_right_status(status_line(screen), level.now, level.last_owners())
     }
   }
+}
+
+// Types until the game ends, and checks at each key that it ends or asks just when a plain game
+// does. Returns the last two keys if it ended.
+fn check_quitting(seed: u64) -> Text? {
+  phrases = "q q q q y y d rdhs rdhsuu r u uuu n p ? ? c x \r \t".split(' ').list()
+  var rng = random.new(seed), player = Player.new(1), game = PlainGame.new(0), typed = ""
+  for _ in 0..30 {
+    has_room = rng.below(5) > 0
+    player.session.resize(if has_room { (80, 24) } else { (75, 10) })
+    for key in phrases[rng.below(phrases.size)].chars {
+      player.session.send_keys("{key}")
+      game.press(key, has_room)
+      typed.push_char(key)
+      screen = player.look()
+      expect player.session.has_quit() == game.has_quit
+      if game.has_quit { return typed.last_bytes(2) }
+      expect screen.contains(asks_to_quit) == game.is_asking
+      expect shows_every_touch(screen, player.app.attempt().board)
+    }
+  }
+
+  none
+}
+
+test "any keys end the game just when they end a plain one" (seed: u64) {
+  set_time_limit(120s)
+  _ = check_quitting(seed)
+}
+
+test "that typing ends games in both ways, and leaves others running" {
+  set_time_limit(120s)
+  endings = List.filled_by(40, seed => check_quitting(u64(seed)))
+  expect endings.has("qy") and endings.has(none)
+  expect endings.any(ending => ending is some(last_keys) and last_keys.ends_with("q"))
 }
 
 // For each of the first three levels, keys that restart it and win: in par, and then over par.
