@@ -24,6 +24,7 @@
     marks. Seeing its move only makes the try helped.
 13. A win in a try in which a clue showed me a move never earns `+` or `*`.
 14. Nudges are free. A win in any other try earns `*` if it's in par, and `+` if it isn't.
+15. No keys but Q and then Y, or Ctrl-C, end a game that has a mark or a move to lose.
 
 ## Other rules
 The owner has decided these six:
@@ -46,9 +47,9 @@ The rest:
   is in the way of the rest.
 - Tools are too light for plates. The gates all stay open while a piece is in any gateway.
 - A push that changes nothing isn't a move. After the bell, nothing slides, but undo still works.
-- The status line tells of a win, or else a clue, or else a tie, or else the last move's handovers
-  so far. For two or more it names each owner in order: `You pass from Ada to Leo to Ada.` After an
-  undo, it tells of the move that is now the last.
+- The status line asks whether to quit, or else tells of a win, or else a clue, or else a tie, or
+  else the last move's handovers so far. For two or more it names each owner in order:
+  `You pass from Ada to Leo to Ada.` After an undo, it tells of the move that is now the last.
 - A key that's pressed during a slide finishes the slide first, so speed never changes the result.
 - Each level keeps its position and its history while another is played.
 - R shows the level's start, with Moves 0 and the first tool held. At Moves 0 it adds no step to
@@ -85,8 +86,12 @@ The rest:
   says that there's no way if it had settled that first.
 - A clue writes a count of 1,000 or more with commas, as the `Ding!` line does.
 - A clue takes at most 10 seconds and 300 MB, however long the game has been.
-- On the rules page, Q quits and any other key only closes the page. A paste does nothing, and
-  nor does a key that the terminal library can't name, such as the keypad's middle one.
+- While the rules page is on the screen, any key only closes it, even Q. If a window that's too
+  small is hiding the page, Q does its usual job.
+- Q clears a clue as any other key does, and going back from its question doesn't restore the clue.
+- A paste does nothing, even at that question. A key that the terminal library can't name, such as
+  the keypad's middle one, takes the question away, and otherwise does nothing.
 - A key with Ctrl or Alt, or an arrow or Tab with Shift, makes no move and picks no piece. Ctrl-H
   is Backspace, since some terminals send that for it.
-- In a window under 80 by 24, only the touches are shown, and no move can be made.
+- In a window under 80 by 24, only the touches are shown, and no move can be made. Q's question
+  replaces the words about the window, under the touches.

@@ -42,6 +42,8 @@ It needs a UTF-8 terminal of at least 80 by 24. It saves nothing, and every leve
   clears the clue, or stops the thinking.
 - A clue gives up once it has tried 500,000 different positions, which takes a few seconds. It then
   sends you back to a position from which it can find a way, which may be further than you need.
+- Q quits at once if you have no mark, and nothing to undo in any level. Otherwise it asks first: Y
+  quits, and any other key only takes the question away. Ctrl-C always ends the game at once.
 
 | Key | What it does |
 |-|-|

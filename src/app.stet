@@ -11,9 +11,9 @@ pub type App {
   pub move_drawn_at: Duration? = none,
 }
 
-// What the player has asked to see. It stays until the next key. A clue begins as a nudge, and
+// What the last key put on the screen, which stays until the next. A clue begins as a nudge, and
 // gives its move away if it's asked for again.
-pub type Notice = clue(Detail) | rules
+pub type Notice = clue(Detail) | rules | quit_question
 
 pub type Detail = nudge | move
 
@@ -22,6 +22,13 @@ pub type Standing = unsolved | solved_with_clue | solved | solved_in_par
 // Every level's board, touches, held piece, history and best win are the same.
 pub spec fn is_same_game(before: App, after: App) -> Bool {
   after.attempts == before.attempts and after.level_index == before.level_index
+}
+
+// No level has a mark, or anything that U could take back.
+pub spec fn is_untouched(app: App) -> Bool {
+  every each_attempt in app.attempts {
+    each_attempt.best_win is none and not each_attempt.can_undo()
+  }
 }
 
 pub fn App.new(level_index: Size) -> App {
@@ -47,6 +54,12 @@ pub fn App.carry_on(edit self) {
 
 pub fn App.is_finished(self) -> Bool {
   @attempts.all(each_attempt => each_attempt.best_win is not none)
+}
+
+pub fn App.has_something_to_lose(self) -> Bool {
+  claim result != is_untouched(self)
+
+  @attempts.any(each_attempt => each_attempt.best_win is not none or each_attempt.can_undo())
 }
 
 // Goes by the level's best win, whatever is on its board now.

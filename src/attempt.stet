@@ -280,6 +280,8 @@ pub fn Attempt.restart(edit self) {
   self = Attempt { board: @board, restarts: @restarts, best_win: @best_win }
 }
 
+pub fn Attempt.can_undo(self) -> Bool { not @turns.is_empty() or not @restarts.is_empty() }
+
 // Takes back the last move, or the last restart if there's been no move since.
 pub fn Attempt.undo(edit self) {
   // The board is back as it was before that step, touches and all, and just that step is gone.
@@ -296,6 +298,8 @@ pub fn Attempt.undo(edit self) {
   } else {
     self == old self
   }
+
+  claim (self != old self) == (old self).can_undo()
 
   if @turns.pop() is some(turn) {
     @board = turn.before

@@ -1,7 +1,7 @@
 // What each key does.
 import extra/term_ui as ui
-import extra/tui { Key }
-import ./app { App, is_same_game }
+import extra/tui { Event, Key }
+import ./app { App, Notice, is_same_game, is_untouched }
 import ./body { Kind }
 import ./clue { Question }
 import ./room { Direction }
@@ -20,6 +20,7 @@ type Command =
   | show_rules
   | dismiss
   | quit
+  | confirm_quit
 
 table command_for(key: Key) -> Command {
   :up or :char('w')        => :slide(:up)
@@ -39,30 +40,56 @@ table command_for(key: Key) -> Command {
   :char('c')               => :ask_for_clue
   :char('?')               => :show_rules
   :char('q')               => :quit
+  :char('y')               => :confirm_quit
   else                     => :dismiss
 }
 
-// Only quitting works unless `can_play`, so that nobody makes moves that they can't see.
 pub fn handle(edit app: App, can_play: Bool) {
-  ui.intercept_keys(event => {
-    command = match event {
-      // Some terminals send Backspace as Ctrl-H.
-      :key(:char('h'), :ctrl) => command_for(:backspace)
-      :key(:char(letter), :plain) => command_for(:char(letter.lower_ascii()))
-      :key(key, :plain) => command_for(key)
-      // These do nothing in the game, but are passed on, so that Ctrl-C and Ctrl-Z still work.
-      :key(_, _) => {
-        obey(edit app, :dismiss)
-        return false
-      }
-      else => return false
-    }
+  // `ui.intercept_keys` wouldn't get the keys that the library can't name.
+  ui.on_event(event => press(edit app, event, can_play))
+}
 
-    // The rules cover the board, so a key there just closes them.
-    is_board_in_view = can_play and app.notice != :rules
-    obey(edit app, if is_board_in_view or command is :quit { command } else { :dismiss })
-    true
-  })
+// Returns false to pass the event on to the library.
+fn press(edit app: App, event: Event, can_play: Bool) -> Bool {
+  // Only Q ends a game, and then only if there's nothing to lose, or Y answers its question.
+  claim before ui.quit() {
+    (event is :key(:char('q' | 'Q'), :plain) and is_untouched(old app))
+      or (event is :key(:char('y' | 'Y'), :plain) and (old app).notice == :quit_question)
+  }
+
+  // Only Q asks that question, and any key at all takes it away.
+  claim if app.notice == :quit_question {
+    if (old app).notice == :quit_question {
+      event is not :key(_, _) | :unknown(_)
+    } else {
+      event is :key(:char('q' | 'Q'), :plain)
+    }
+  }
+
+  command = match event {
+    // Some terminals send Backspace as Ctrl-H.
+    :key(:char('h'), :ctrl) => command_for(:backspace)
+    :key(:char(letter), :plain) => command_for(:char(letter.lower_ascii()))
+    :key(key, :plain) => command_for(key)
+    // These do nothing in the game, but are passed on, so that Ctrl-C and Ctrl-Z still work.
+    :key(_, _) => {
+      obey(edit app, :dismiss)
+      return false
+    }
+    :unknown(_) if app.notice == :quit_question => :dismiss
+    else => return false
+  }
+
+  obey(edit app, if is_allowed(command, app.notice, can_play) { command } else { :dismiss })
+  true
+}
+
+// Nobody makes moves that they can't see. The rules cover the board, and a window that's too small
+// hides both.
+fn is_allowed(command: Command, notice: Notice?, can_play: Bool) -> Bool {
+  if notice == :quit_question { return command is :confirm_quit }
+  if command is :confirm_quit { return false }
+  if can_play { notice != :rules } else { command is :quit }
 }
 
 fn obey(edit app: App, command: Command) {
@@ -92,7 +119,8 @@ fn obey(edit app: App, command: Command) {
     :ask_for_clue => begin_clue(edit app)
     :show_rules => app.notice = :rules
     :dismiss => {}
-    :quit => ui.quit()
+    :quit if app.has_something_to_lose() => app.notice = :quit_question
+    :quit | :confirm_quit => ui.quit()
   }
 }
 

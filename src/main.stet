@@ -8,9 +8,13 @@ import tasks
 import terminal
 import extra/term_ui as ui
 import ./app { App }
+import ./keys
 import ./levels
 import ./thinker { Thinker, Thoughts }
 import ./view
+
+// The claims on `keys.press` say when the game may end, so nothing else may end it.
+claim never uses ui.quit except [keys.press]
 
 // A puzzle about passing ownership from one hand to another.
 data Options {

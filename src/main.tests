@@ -11,11 +11,12 @@ with Env = FakeEnv.new(),
   Stdout, Console = FakeStdout.new(),
   Terminal = FakeTerminal.new()
 
-test "q quits, and the terminal is put back" {
-  // If the q were lost, the program would rightly keep running.
+test "q and then y quit, and the terminal is put back" {
+  // If a key were lost, the program would rightly keep running.
   run_as_written()
   Stdin.after(1s, "d")
   Stdin.after(5s, "q")
+  Stdin.after(6s, "y")
   expect main() == 0 and Terminal.mode is :normal
   expect Stdout.out.contains("tingles")
 }
@@ -27,7 +28,7 @@ test "a slip onto Q after a win doesn't end the game" {
 
 test "Ctrl-C isn't a success" {
   run_as_written()
-  Stdin.after(1s, "\x03")
+  Stdin.after(1s, each("", "d", "dq") + "\x03")
   expect main() == 130
 }
 

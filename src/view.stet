@@ -37,8 +37,11 @@ const rules = """
   any hand lies on a plate. Press a key to go back.
   """
 
+const quit_question = "Quit? Y quits, and loses your marks and moves. Any other key goes back."
+
 const bold = Style { bold: true }
 const dim = Style { dim: true }
+const warning = Style { bold: true, color: :red }
 
 // This runs again after every key or timer, so change the state only inside a handler.
 pub fn show(edit app: App) {
@@ -84,10 +87,11 @@ fn centered(content: fn()) {
 // The touches come first, so that they're the last thing to be cut off.
 fn cramped_screen(app: App) {
   touch_lines(app.attempt().board.body)
-  ui.column(
-    height: :fill,
-    () => ui.text("Make the window {screen_columns} by {screen_rows} to play, or press Q to quit."),
-  )
+  ui.column(height: :fill, () => if app.notice is some(:quit_question) {
+    ui.text(quit_question, style: warning)
+  } else {
+    ui.text("Make the window {screen_columns} by {screen_rows} to play, or press Q to quit.")
+  })
 }
 
 fn game_screen(app: App) {
@@ -202,6 +206,8 @@ fn legend_line(glyph: Run, meaning: Str, is_held: Bool) {
 }
 
 fn status(app: App) -> Run {
+  if app.notice is some(:quit_question) { return Run { text: quit_question, style: warning } }
+
   board = app.attempt().board
   if board.has_rung {
     return Run { text: victory_news(app), style: Style { ..bold, color: :yellow } }
@@ -217,7 +223,7 @@ fn status(app: App) -> Run {
   tied = board.body.matching_hands().map(hand => hand_names[hand])
   if tied.size > 1 {
     text = "{tied.join(" and ")} feel just what you do, so you can't tell which is yours."
-    return Run { text, style: Style { ..bold, color: :red } }
+    return Run { text, style: warning }
   }
 
   Run { text: handover_news(app.attempt()), style: Style { ..bold, color: :green } }

@@ -87,11 +87,11 @@ fn give_up_and_abandon() {
   game.quit()
 }
 
-fn quit_while_thinking(key: Str, code: Int) {
+fn quit_while_thinking(keys: Str, code: Int) {
   var game = thinking_in_the_maze()
   game.watch(300ms)
   started = Clock.monotonic()
-  game.quit(key, code)
+  game.quit(keys, code)
   if Clock.monotonic() - started > reaction_time { panic("it was slow to quit") }
 }
 
@@ -113,6 +113,6 @@ fn main() {
   follow_a_long_way()
   settle_large_searches()
   give_up_and_abandon()
-  quit_while_thinking("q", 0)
+  quit_while_thinking("qy", 0)
   quit_while_thinking("\x03", 130)
 }

@@ -61,10 +61,10 @@ fn Game.read_before(edit self, end: MonotonicTime) -> Bool {
   true
 }
 
-// Presses a key that ends the program, and panics unless it exits with `code`. Returns the most
+// Presses keys that end the program, and panics unless it exits with `code`. Returns the most
 // bytes of memory that it used, if the system can tell.
-pub fn Game.quit(take self, key: Str = "q", code: Int = 0) -> ignorable Int? {
-  @press(key)
+pub fn Game.quit(take self, keys: Str = "qy", code: Int = 0) -> ignorable Int? {
+  @press(keys)
 
   // Read to the end, since it can't end while the terminal's buffer is full.
   while tasks.limit_waits(10s, () => @terminal.next()) is not none {}
