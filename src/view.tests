@@ -475,6 +475,55 @@ test "a helped win in par neither raises a mark nor lowers one" {
   expect marks(screen_after_play(runs)) == "{mark}···········"
 }
 
+const says_helped = "A clue helped this try. R begins a fresh one."
+
+fn line_under_status(screen: Str) -> Text { screen.lines()[2 + board_rows].trim() }
+
+fn Player.says_helped_after(edit self, runs: Str) -> Bool {
+  line = line_under_status(@play(runs))
+  expect line == says_helped or line == ""
+  line == says_helped
+}
+
+test "the screen says so when I've undone my way back into a helped try" {
+  var player = Player.new(1)
+  expect not player.says_helped_after("d c")
+  expect player.says_helped_after("c")
+  expect status_line(player.look()) == "Clue: slide your hand down."
+  expect not player.says_helped_after("n") and player.says_helped_after("p")
+  expect not player.says_helped_after("r") and not player.says_helped_after("d u")
+  expect player.says_helped_after("u") and player.look().contains("Moves 1 ")
+  expect player.says_helped_after("h s") and marks(player.look()) == "c···········"
+}
+
+test "it stops saying so when I've undone my way out of one" {
+  var player = Player.new(1)
+  expect player.says_helped_after("d r d c c") and player.says_helped_after("u")
+  expect not player.says_helped_after("u") and player.look().contains("Moves 1 ")
+  expect not player.says_helped_after("h s") and marks(player.look()) == "*···········"
+}
+
+test "that line comes in the same frame as the clue's move" {
+  var player = Player.new(1)
+  expect line_under_status(player.type_ahead("cc")) == ""
+  question = Thinker.take_question() else panic("nothing was asked")
+  Thinker.settle(question.answer())
+  screen = player.look()
+  expect screen.contains("Clue: slide") and line_under_status(screen) == says_helped
+}
+
+test "it shifts nothing, and a small window leaves it out" {
+  var player = Player.new(each(1..=levels.all.size))
+  before = player.press(each("", "?", "dswaq")).lines().map(line => copy line)
+  player.app.attempt().note_help()
+  screen = player.look()
+  expect line_under_status(screen) == says_helped and before[2 + board_rows].is_blank()
+  expect every at, line in screen.lines() { at == 2 + board_rows or line == before[at] }
+
+  player.session.resize((80, 23))
+  expect not player.look().contains("helped")
+}
+
 // Holds the piece that a clue names, as the legend shows it, and slides it the way that it says.
 fn Player.follow(edit self, clue: Str) -> Text {
   move = clue.strip_prefix("Clue: slide ") else panic("{clue} isn't a move")
