@@ -865,10 +865,13 @@ fn PlainGame.marks(self) -> Text {
   text
 }
 
-// The model works out no clues. It goes by what the player can read.
+// The model works out no clues. It goes by what the player can read, and expects a screen that has
+// room to play to say whether a win would earn only a `c`.
 fn PlainGame.see(edit self, screen: Str) {
   edit level = @levels[@at]
   if screen.contains("Clue: slide") { level.helped_tries.push(level.try_number) }
+  has_room = screen.contains("Whose Hand Is This")
+  expect screen.contains(says_helped) == (has_room and level.is_helped())
 }
 
 fn PlainGame.press(edit self, key: Char, has_room: Bool) {
