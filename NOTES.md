@@ -1,9 +1,7 @@
 # Notes
 
 ## Open questions
-- Should help carry back across a restart that's undone? The ticket on helped tries doesn't say. For
-  now it doesn't: U brings back the earlier try, helped or not as it was (rules 7 and 14). So a move
-  that I saw after R can be used in that try for a `*`, just as it can after another R.
+None.
 
 ## Rules that must always hold
 1. Exactly one hand is mine at any time.
@@ -25,15 +23,18 @@
 13. A win in a try in which a clue showed me a move never earns `+` or `*`.
 14. Nudges are free. A win in any other try earns `*` if it's in par, and `+` if it isn't.
 15. No keys but Q and then Y, or Ctrl-C, end a game that has a mark or a move to lose.
+16. In a window large enough to play, the screen says that a try is helped just when a win in it
+    would earn only `c`.
 
 ## Other rules
-The owner has decided these six:
+The owner has decided these seven:
 - A hand that goes limp forgets its touches. The new hand keeps its own.
 - Matching goes by order, not by timing.
 - A window under 20 by 5 may cut the touches off.
 - Undo has no limit.
 - A level may be won in ways that its lesson doesn't suggest.
 - "Every bell has rung" is said only as part of the `Ding!` line.
+- Undoing a restart brings back the earlier try, helped or not as it was.
 
 The rest:
 - Hands with fewer than three touches never match.
@@ -56,10 +57,12 @@ The rest:
   undo. Moves, par, clues and the status line count only the moves since the latest restart that
   hasn't been undone.
 - U at Moves 0 takes back that restart. The board, touches, owner, move count and held piece are as
-  they were when R was pressed, with any slide finished, and so is whether the try was helped.
+  they were when R was pressed, with any slide finished.
 - A try is helped once a line that begins `Clue: slide` has been on the screen, however briefly. A
   move that's never drawn doesn't count, whether a key ended the thinking, a key came along with the
   C that asked for it, or the window was too small.
+- The line that says that a try is helped comes along with the clue's move. It stays through a win,
+  the rules page and Q's question, and nothing else on the screen shifts for it.
 - Each level has a try of its own, which stays helped through undone moves and visits to other
   levels. R begins a fresh try, even at Moves 0, where U can't bring the old one back.
 - A level's mark shows its best win since the program started, however soon the next key came. Any

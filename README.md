@@ -36,6 +36,7 @@ It needs a UTF-8 terminal of at least 80 by 24. It saves nothing, and every leve
   mark, and it lasts until you quit.
 - A win is with a clue if a clue showed you a move in that try, whether or not you made it. Nudges
   and advice to undo are free. R begins a fresh try, and undoing that goes back to the earlier one.
+  Whenever the try on the board is helped, the line under the status line says so.
 - A restart loses nothing. At Moves 0, U takes it back, and further undos go on back from there.
 - C thinks from where you are. It nudges you with the fewest moves to the bell and your next hand,
   and C again gives the first move. If there's no way, it says how many moves to undo. Any other key

@@ -110,7 +110,9 @@ fn game_screen(app: App) {
   })
 
   ui.styled_text([status(app)], wraps: false)
-  ui.column(height: :fill, padding: (0, 1), () => ui.text(app.level().lesson))
+  ui.label(help_news(app), style: Style { color: :cyan })
+  ui.column(height: :fill, () => ui.text(app.level().lesson))
+  ui.label("")
   key_line([("←↑↓→", "slide"), ("Tab", "next piece"), ("H B F I", "pick a piece"), ("?", "rules")])
   key_line([
     ("U", "undo"),
@@ -227,6 +229,12 @@ fn status(app: App) -> Run {
   }
 
   Run { text: handover_news(app.attempt()), style: Style { ..bold, color: :green } }
+}
+
+// A move that's being drawn isn't noted until the next pass, but it already counts as help.
+fn help_news(app: App) -> Str {
+  is_helped = app.attempt().is_helped or has_move_to_show(app)
+  if is_helped { "A clue helped this try. R begins a fresh one." } else { "" }
 }
 
 fn victory_news(app: App) -> Text {
