@@ -39,7 +39,7 @@ fn main() {
       (into_the_maze, 13),
       "da",
       extra,
-      "can't tell if there's a way from here. Undo {(extra + 2).with_commas()} ",
+      "can't tell if there's a way from here. Undo at most {(extra + 2).with_commas()} ",
     )
   }
 }

@@ -302,8 +302,19 @@ test "every C says so if a clue can't tell" {
   Thinker.settle(question.answer(limit: 1))
   for typed in ["", "c", "c"] {
     expect player.status_after(typed)
-      == "Clue: I can't tell if there's a way from here. Undo 2 moves."
+      == "Clue: I can't tell if there's a way from here. Undo at most 2 moves."
   }
+}
+
+// There's a way 3 moves back, and the level's known solution is 4 back. The limit is just enough
+// to settle that there's no way from here.
+test "a clue that gives up on the fewest undos says at most" {
+  var player = Player.new(1)
+  _ = player.type_ahead("shwadc")
+  question = Thinker.take_question() else panic("nothing was asked")
+  Thinker.settle(question.answer(limit: 12_000))
+  expect status_line(player.look())
+    == "Clue: there's no way to the bell from here. Undo at most 4 moves."
 }
 
 test "while it thinks, only the status line changes, even through a resize" {

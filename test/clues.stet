@@ -1,7 +1,7 @@
 // Asks the built program for the clues that take too long in an ordinary test.
 import ./game { Game, into_the_maze }
 
-const cant_tell = "Clue: I can't tell if there's a way from here. Undo 2 moves."
+const cant_tell = "Clue: I can't tell if there's a way from here. Undo at most 2 moves."
 
 // Without --thorough this gets a development build, which thinks several times more slowly. So the
 // limit on a clue's time is left to slow/clue_limits.stet.
