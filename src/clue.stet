@@ -2,7 +2,7 @@
 import ./attempt { Attempt }
 import ./board { Board, Move }
 import ./levels { Level }
-import ./position { Position, pack, unpack }
+import ./position { Position, pack, stands_for, unpack }
 import ./search { Search, is_first_of_fewest, is_lost }
 
 // How many different positions a clue tries before it gives up. README.md gives this number.
@@ -19,15 +19,29 @@ pub type Question { level: Level, earlier: List<Position>, board: Board }
 
 pub fn Question.new(take level: Level, attempt: Attempt) -> Question {
   require attempt.sliding is none, not attempt.board.has_rung
-  claim result.board == attempt.board
+  claim result.board == attempt.board and result.earlier.size == attempt.turns.size
+  claim every at, turn in attempt.turns { stands_for(result.earlier[at], turn.before) }
 
   Question { level, earlier: attempt.turns.map(turn => pack(turn.before)), board: attempt.board }
+}
+
+// Undoing this many moves leaves no way to the bell.
+spec fn is_lost_after(question: Question, undos: Int) -> Bool {
+  position = question.earlier.get(question.earlier.size - undos) else return false
+  every board: Board {
+    if stands_for(position, board) and board.room == question.board.room { is_lost(board) }
+  }
 }
 
 // This can take seconds.
 pub fn Question.answer(self, limit: Size = max_positions) -> Clue {
   claim if result is :way(way) { is_first_of_fewest(@board, way.first_move, way.moves) }
   claim if result is :no_way(_) { is_lost(@board) }
+
+  // A count that's given as a fact never throws a good move away.
+  claim if result is :no_way(undos) {
+    every fewer in 1..undos { is_lost_after(self, fewer) }
+  }
 
   var search = Search.new(@board.room, limit)
   match search.shortest_way(@board) {

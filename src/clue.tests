@@ -116,7 +116,7 @@ test "under any limit, a clue is true, and following the clues wins" (seed: u64)
     is_settled = game.atlas.count_reached(game.trail.last_items(1)) <= limit
     match clue {
       :way(_) => expect clue == game.right_clue()
-      :no_way(_) => expect game.right_clue() is :no_way(_)
+      :no_way(_) => expect clue == game.right_clue()
       :cant_tell(_) => expect not is_settled
     }
 
