@@ -25,6 +25,7 @@ None.
 15. No keys but Q and then Y, or Ctrl-C, end a game that has a mark or a move to lose.
 16. In a window large enough to play, the screen says that a try is helped just when a win in it
     would earn only `c`.
+17. A count of undos without "at most" is the fewest that reach a position that can be won.
 
 ## Other rules
 The owner has decided these seven:
@@ -82,11 +83,10 @@ The rest:
   never turns up later. A resize does neither.
 - C starts no thinking once the bell has rung, on the rules page or in a window that's too small.
   In such a window it clears a clue, as any other key does.
-- With no way to the bell, a clue gives the fewest undos that reach a position that can be won.
 - A clue's limit is a count of different positions, and never a time. A position is tried once the
   search has reached it, and the search for the fewest undos shares the same count.
-- A clue that gives up sends me back to my latest position on the level's known solution. It still
-  says that there's no way if it had settled that first.
+- A clue that gives up sends me back to my latest position on the level's known solution, with
+  "at most", even for 1 move. It still says that there's no way if it had settled that first.
 - A clue writes a count of 1,000 or more with commas, as the `Ding!` line does.
 - A clue takes at most 10 seconds and 300 MB, however long the game has been.
 - While the rules page is on the screen, any key only closes it, even Q. If a window that's too

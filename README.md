@@ -42,7 +42,8 @@ It needs a UTF-8 terminal of at least 80 by 24. It saves nothing, and every leve
   and C again gives the first move. If there's no way, it says how many moves to undo. Any other key
   clears the clue, or stops the thinking.
 - A clue gives up once it has tried 500,000 different positions, which takes a few seconds. It then
-  sends you back to a position from which it can find a way, which may be further than you need.
+  sends you back to a position from which it can find a way. That may be further than you need, so
+  it says `Undo at most 6 moves.` A count without "at most" is the fewest that will do.
 - Q quits at once if you have no mark, and nothing to undo in any level. Otherwise it asks first: Y
   quits, and any other key only takes the question away. Ctrl-C always ends the game at once.
 

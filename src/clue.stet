@@ -8,7 +8,10 @@ import ./search { Search, is_first_of_fewest, is_lost }
 // How many different positions a clue tries before it gives up. README.md gives this number.
 const max_positions = 500_000
 
-pub type Clue = way(Way) | no_way(undos: Size) | cant_tell(undos: Size)
+pub type Clue = way(Way) | no_way(Undos) | cant_tell(max_undos: Size)
+
+// How far back a way is. It's `at_most` if the search gave up before settling that fewer won't do.
+pub type Undos = fewest(Size) | at_most(Size)
 
 // `next_hand` is the first that ownership passes to, if it ever does.
 pub data Way { moves: Size, next_hand: Size?, first_move: Move }
@@ -39,7 +42,7 @@ pub fn Question.answer(self, limit: Size = max_positions) -> Clue {
   claim if result is :no_way(_) { is_lost(@board) }
 
   // A count that's given as a fact never throws a good move away.
-  claim if result is :no_way(undos) {
+  claim if result is :no_way(:fewest(undos)) {
     every fewer in 1..undos { is_lost_after(self, fewer) }
   }
 
@@ -69,17 +72,25 @@ fn first_heir(start: Board, moves: [Move]) -> Size? {
 // Returns the fewest undos that reach a position with a way, unless the search gives up first. It
 // goes on with the search that found no way, so the limit covers the whole clue. A fresh search
 // from the position that it stops at tries no more than this one has, and so finds the way too.
-fn Question.undos_to_a_way(self, edit search: Search) -> Size {
+fn Question.undos_to_a_way(self, edit search: Search) -> Undos {
+  proved require search.room == @board.room
+  claim if result is :fewest(undos) {
+    every fewer in 1..undos { is_lost_after(self, fewer) }
+  }
+
   enough = @undos_to_solution()
   for undos in 1..enough {
+    invariant search.room == @board.room
+    invariant every fewer in 1..undos { is_lost_after(self, fewer) }
+
     match search.shortest_way(unpack(@earlier[@earlier.size - undos], search.room.value)) {
-      :way(_) => return undos
+      :way(_) => return :fewest(undos)
       :no_way => {}
-      :gave_up => break
+      :gave_up => return :at_most(enough)
     }
   }
 
-  enough
+  :fewest(enough)
 }
 
 // Goes back only as far as the latest position that the level's known solution passes through.

@@ -63,7 +63,7 @@ fn Game.old_undos(self) -> Int {
 }
 
 fn Game.right_clue(self) -> Clue {
-  moves = @atlas.way_from(@trail[@trail.size - 1]) else return :no_way(@fewest_undos())
+  moves = @atlas.way_from(@trail[@trail.size - 1]) else return :no_way(:fewest(@fewest_undos()))
   var model = Model.of(@attempt.board), owners = List<Int>()
   for move in moves {
     owners.append(model.owner_at_each_cell(move))
@@ -75,12 +75,18 @@ fn Game.right_clue(self) -> Clue {
   :way(Way { moves: moves.size, next_hand, first_move: moves[0] })
 }
 
+// Enough to settle a clue. It needn't search from a position on the known solution to send the
+// player back there.
+fn Game.positions_needed(self) -> Size {
+  searches = min(@fewest_undos() + 1, max(@old_undos(), 1))
+  @atlas.count_reached(@trail.last_items(searches))
+}
+
 test "a clue is exact if it may try every position that it needs" (seed: u64) {
   set_time_limit(120s)
   var rng = random.new(seed)
   game = random_game(edit rng)
-  needed = game.atlas.count_reached(game.trail.last_items(game.fewest_undos() + 1))
-  expect ask(game.level, game.attempt, needed) == game.right_clue()
+  expect ask(game.level, game.attempt, game.positions_needed()) == game.right_clue()
 }
 
 // Expects each move to bring the count down by one.
@@ -115,13 +121,16 @@ test "under any limit, a clue is true, and following the clues wins" (seed: u64)
     clue = ask(game.level, game.attempt, limit)
     is_settled = game.atlas.count_reached(game.trail.last_items(1)) <= limit
     match clue {
-      :way(_) => expect clue == game.right_clue()
-      :no_way(_) => expect clue == game.right_clue()
+      :way(_) | :no_way(:fewest(_)) => expect clue == game.right_clue()
+      :no_way(:at_most(undos)) => {
+        expect game.right_clue() is :no_way(_) and undos == game.old_undos()
+        expect game.positions_needed() > limit
+      }
       :cant_tell(_) => expect not is_settled
     }
 
     var attempt = copy game.attempt
-    if clue is :no_way(undos) | :cant_tell(undos) {
+    if clue is :no_way(:fewest(undos) | :at_most(undos)) | :cant_tell(undos) {
       expect max(game.fewest_undos(), 1) <= undos <= game.old_undos()
       for _ in 0..undos { attempt.undo() }
     }
@@ -138,8 +147,8 @@ test "those games get every kind of clue" {
     for limit in [lowest_limit(game.level), max_positions] {
       seen.add(match ask(game.level, game.attempt, limit) {
         :way(way) => if way.next_hand is none { "same hand" } else { "next hand" }
-        :no_way(undos) if undos > game.fewest_undos() => "too far back"
-        :no_way(undos) if 1 < undos < game.old_undos() => "less far back than it was"
+        :no_way(:at_most(undos)) if undos > game.fewest_undos() => "too far back"
+        :no_way(:fewest(undos)) if 1 < undos < game.old_undos() => "less far back than it was"
         :no_way(_) => "no way"
         :cant_tell(_) => "can't tell"
       })

@@ -5,7 +5,7 @@ import ./app { App, Detail, Standing }
 import ./attempt { Attempt }
 import ./board { Board, Piece }
 import ./body { Body, touches_to_match }
-import ./clue { Clue, Way }
+import ./clue { Clue, Undos, Way }
 import ./keys
 import ./levels
 import ./room { Tile }
@@ -262,8 +262,16 @@ fn clue_text(clue: Clue?, detail: Detail, board: Board) -> Text {
     :way(way) if detail is :nudge => "Clue: {nudge_text(way)}. C again for a move."
     :way(Way { first_move, .. }) =>
       "Clue: slide {piece_name(board, first_move.piece)} {first_move.direction.name}."
-    :no_way(undos) => "Clue: there's no way to the bell from here. Undo {moves_text(undos)}."
-    :cant_tell(undos) => "Clue: I can't tell if there's a way from here. Undo {moves_text(undos)}."
+    :no_way(undos) => "Clue: there's no way to the bell from here. {undo_advice(undos)}"
+    :cant_tell(count) =>
+      "Clue: I can't tell if there's a way from here. {undo_advice(:at_most(count))}"
+  }
+}
+
+fn undo_advice(undos: Undos) -> Text {
+  match undos {
+    :fewest(count) => "Undo {moves_text(count)}."
+    :at_most(count) => "Undo at most {moves_text(count)}."
   }
 }
 
