@@ -56,13 +56,13 @@ test "a level that doesn't exist is refused" {
   expect main() == 2
 }
 
-// Types the keys a second apart, and returns what's on the screen just before Ctrl-C closes it. A
+// Types the keys `gap` apart, and returns what's on the screen just before Ctrl-C closes it. A
 // Session can't stand in for this, since it reads keys by its own options and not by main's.
-fn screen_after(keys: [Str]) -> Text {
+fn screen_after(keys: [Str], gap: Duration = 1s) -> Text {
   run_as_written()
   Stdout.out = []
-  for at, key in keys { Stdin.after(1s * (at + 1), key) }
-  Stdin.after(1s * (keys.size + 3), "\x03")
+  for at, key in keys { Stdin.after(1s + gap * at, key) }
+  Stdin.after(3s + gap * keys.size, "\x03")
   expect main() == 130
   last_screen()
 }
@@ -127,6 +127,25 @@ test "a listed key works however the terminal sends it" {
   expected = screen_after([position, key])
   expect expected != screen_after([position])
   for other in others { expect screen_after([position, other]) == expected }
+}
+
+// The ways that a code of three bytes can arrive in pieces.
+fn splits(code: Str) -> List<List<Text>> {
+  [[code[..1], code[1..]], [code[..2], code[2..]], [code[..1], code[1..2], code[2..]]]
+}
+
+// Left, Right, F2 and F3.
+test "an arrow or a function key that arrives in pieces isn't taken as a letter" {
+  (position, code) = each(("", "\x1b[D"), ("", "\x1b[C"), ("", "\x1bOQ"), ("d", "\x1bOR"))
+  keys: List<Text> = [position] + splits(code)[each(0..3)]
+  gap = each(70ms, 300ms, 1m)
+  expect screen_after(keys.map(key => key[..]), gap) == screen_after([position])
+}
+
+test "a capital works after such a key, and after Esc alone" {
+  expected = screen_after(["d"])
+  expect screen_after(["\x1b", "O", "Q", "D"], 300ms) == expected
+  expect screen_after(["\x1b", "D"], 300ms) == expected
 }
 
 test "a clue is drawn when it's ready, with no further key" {
