@@ -1,4 +1,5 @@
 // These tests run the real main on a fake terminal. Time is simulated, so waiting takes no time.
+import random
 import sockets { FakeSignals }
 import system { FakeEnv, FakeLog, FakeStdin, FakeStdout }
 import unix { FakeTerminal }
@@ -146,6 +147,42 @@ test "a capital works after such a key, and after Esc alone" {
   expected = screen_after(["d"])
   expect screen_after(["\x1b", "O", "Q", "D"], 300ms) == expected
   expect screen_after(["\x1b", "D"], 300ms) == expected
+}
+
+// A whole arrow, a key that the library can't name, and a paste.
+const whole_codes: List<Text> = ["\x1b[C", "\x1b[E", "\x1b[200~D\x1b[201~"]
+
+// Returns small letters that should do the same as `piece`, after the bytes in `earlier`.
+fn plain_keys(piece: Str, earlier: Str) -> Text {
+  if whole_codes.has(piece) { return piece }
+  var keys = ""
+  for at, byte in piece.bytes {
+    before = earlier + piece[..at]
+    ends_code = byte is 'A'..='Z' and (before.ends_with("\x1b[") or before.ends_with("\x1bO"))
+    keys.push(if ends_code or byte == 0x1b { 'x' } else { byte.lower_ascii() })
+  }
+
+  keys
+}
+
+// It begins with a mark, so that Q asks and the game goes on.
+test "a capital is a letter unless it's straight after Esc and [ or O" (seed: u64) {
+  set_time_limit(120s)
+  fronts: List<Text> = ["\x1b", "\x1b", "\x1b", "\x1b[", "\x1bO", "[", "O", "o", "?"] + whole_codes
+  letters = "ABCDHNPQRSUWDDdq".char_list()
+  var rng = random.new(seed), pieces: List<Text> = ["dhsr"], plain: List<Text> = ["dhsr"]
+  for _ in 0..=rng.below(5) {
+    var next = List.filled_by(rng.below(3), _ => copy fronts[rng.below(fronts.size)])
+    next.push("{["", "", "[", "O"][rng.below(4)]}{letters[rng.below(letters.size)]}")
+    for piece in next {
+      plain.push(plain_keys(piece, pieces.join("")))
+      pieces.push(piece)
+    }
+  }
+
+  gap = [70ms, 300ms, 1m][rng.below(3)]
+  expect screen_after(pieces.map(piece => piece[..]), gap)
+    == screen_after(plain.map(keys => keys[..]), gap)
 }
 
 test "a clue is drawn when it's ready, with no further key" {
