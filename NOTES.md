@@ -94,6 +94,9 @@ The rest:
 - Q clears a clue as any other key does, and going back from its question doesn't restore the clue.
 - A paste does nothing, even at that question. A key that the terminal library can't name, such as
   the keypad's middle one, takes the question away, and otherwise does nothing.
+- A capital that isn't taken as a letter, after Esc and `[` or `O`, acts as a key that has no use,
+  as those do. So it clears a clue or closes the rules. Any key or paste in between makes it a
+  letter again, but a resize doesn't.
 - A key with Ctrl or Alt, or an arrow or Tab with Shift, makes no move and picks no piece. Ctrl-H
   is Backspace, since some terminals send that for it.
 - In a window under 80 by 24, only the touches are shown, and no move can be made. Q's question

@@ -56,6 +56,11 @@ It needs a UTF-8 terminal of at least 80 by 24. It saves nothing, and every leve
 | N, P, Enter | Next level, previous level, go on from a win to the next level with no mark |
 | C, ?, Q | Ask for a clue (twice for a move), show the rules, quit |
 
+A slow link can split an arrow's code, such as Left's Esc, `[`, `D`, into separate keys. So a
+capital letter that comes straight after Esc and `[`, or after Esc and `O`, isn't taken as that
+letter, however long the gaps. A split arrow then does no more than a key that has no use. A longer
+key code, such as Ctrl-Left's, may still be misread if it's split.
+
 ## What's proved
 These hold on any board, and not just in the twelve levels. A slide is made of steps of one cell.
 - **One hand.** Exactly one hand is alive.

@@ -1,5 +1,6 @@
 // The whole game's state. This module knows nothing about the screen.
 import ./attempt { Attempt }
+import ./key_code { KeyCode }
 import ./levels { Level }
 
 // Each level has an attempt of its own, which waits while the player looks at other levels.
@@ -7,6 +8,7 @@ pub type App {
   attempts: List<Attempt>,
   pub readonly level_index: Size,
   pub notice: Notice? = none,
+  pub key_code: KeyCode = :not_begun,
   // When the view last ran, if it drew a clue's move then.
   pub move_drawn_at: Duration? = none,
 }

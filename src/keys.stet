@@ -66,7 +66,9 @@ fn press(edit app: App, event: Event, can_play: Bool) -> Bool {
     }
   }
 
+  ends_code = app.key_code.read(event)
   command = match event {
+    _ if ends_code => Command.dismiss
     // Some terminals send Backspace as Ctrl-H.
     :key(:char('h'), :ctrl) => command_for(:backspace)
     :key(:char(letter), :plain) => command_for(:char(letter.lower_ascii()))
