@@ -92,13 +92,19 @@ These hold on any board, and not just in the twelve levels. A slide is made of s
   brings back the record of the move before.
 - **Clues.** When a clue says how many moves it is to the bell, no fewer will do. When it says that
   there's no way, there's none. That its way does ring the bell is checked on every call, by playing
-  it. So its move brings the fewest moves down by exactly one. The next hand that it names, how many
-  moves it says to undo, and that it doesn't just give up are only tested.
+  it. So its move brings the fewest moves down by exactly one. When it counts undos without
+  "at most", fewer would leave no way. That so many do reach one is only tested, as are the next
+  hand that it names, and that it doesn't just give up.
 - **Asking.** With no slide under way, asking for a clue changes no level's board, touches, held
   piece, history or best win.
+- **Quitting.** The game ends itself only at a Q when no level has a mark or anything to undo, or at
+  a Y while Q's question is waiting. Only Q asks that question, and any key takes it away. That Q
+  and Y do quit, and that the question is drawn, are only tested. So is Ctrl-C, which the terminal
+  library handles.
 
-The proofs cover what happens within one level, once its plan has been read. They leave out:
-- The keys and the screen.
+Apart from quitting, the proofs cover what happens within one level, once its plan has been read.
+They leave out:
+- The other keys, how bytes are read as keys, and the screen.
 - Changing levels. That a level keeps its history, help and best win while you're away is only
   tested.
 - Whether a slide goes the same way unwatched, when a key hurries it along or a clue tries it out.
@@ -111,9 +117,9 @@ The proofs cover what happens within one level, once its plan has been read. The
   of everywhere that the first hand could get to).
 - A clue breaks ties in the right order, names the right next hand and asks for the fewest undos. It
   gives up only past its limit. It may then ask for more undos than you need, even if it says that
-  there's no way. But it sends you no further back than the level's known solution, and to where it
-  finds a way. Following the clues wins. These are compared with a full map of small random rooms,
-  under many limits.
+  there's no way, and only then does it say "at most". It sends you no further back than the level's
+  known solution, and to where it finds a way. Following the clues wins. These are compared with a
+  full map of small random rooms, under many limits.
 - The clue on the screen is the one for the board on the screen, and an abandoned one never turns
   up. Keys work within a fifth of a second while it thinks.
 - The hardest clues that we know of take under 10 seconds and 300 MB, even after 10,000 moves.
@@ -126,7 +132,12 @@ The proofs cover what happens within one level, once its plan has been read. The
 - The status line names every hand that was yours during the last slide, in order, whenever it tells
   of a handover.
 - A try is helped just when a clue's move has been drawn in it, however soon the next key comes and
-  whatever the window's size. Random play with clues is compared with the plain model.
+  whatever the window's size. In a window large enough to play, the screen says so just when it is.
+  Random play with clues is compared with the plain model.
+- Q quits, asks or closes the rules just when it should, in any window. Random typing is compared
+  with the plain model.
+- A capital straight after Esc and `[` or `O` does no more than a key that has no use, and any other
+  capital works as its letter. Random typing in pieces is compared with the same in small letters.
 - The marks show the best wins, Enter and "Every bell has rung" go by the marks, and the `Ding!` line
   goes by the win on the board.
 - A key that isn't in the table, such as one with Alt, does nothing to the game.
