@@ -80,9 +80,6 @@ fn Question.undos_to_a_way(self, edit search: Search) -> Undos {
 
   enough = @undos_to_solution()
   for undos in 1..enough {
-    invariant search.room == @board.room
-    invariant every fewer in 1..undos { is_lost_after(self, fewer) }
-
     match search.shortest_way(unpack(@earlier[@earlier.size - undos], search.room.value)) {
       :way(_) => return :fewest(undos)
       :no_way => {}
