@@ -1,58 +1,17 @@
-// A Session runs the view with no terminal.
 import random
 import ./board { Move }
 import ./body { Kind, Touch }
 import ./levels { Level }
 import ./model { Model }
 import ./plan
+import ./player {
+  Player, is_right_status, marks, rest_of_line, screen_after, screen_after_play, shows_board,
+  shows_every_touch, slide_key, status_line, status_row, winning_keys,
+}
 import ./room { Direction }
 import ./thinker { Thoughts }
 
 with Thinker = Thoughts.new()
-
-type Player { app: App, session: ui.Session }
-
-fn Player.new(level_number: Size) -> Player {
-  Player { app: App.new(level_number - 1), session: ui.Session.new((80, 24)) }
-}
-
-// As on a terminal, some time goes by between a frame and whatever comes next.
-fn Player.look(edit self) -> Text {
-  edit app = @app
-  frame = @session.render((edit provider) => with ui.View = edit provider { show(edit app) })
-  @session.advance(1us)
-  frame.text()
-}
-
-fn Player.wait(edit self, time: Duration) -> Text {
-  for _ in 0..time.ms() / 25 {
-    _ = @look()
-    @session.advance(25ms)
-  }
-
-  @look()
-}
-
-// Returns the screen once the keys have been typed, and any slide has ended. No clue is ready yet.
-fn Player.type_ahead(edit self, typed: Str) -> Text {
-  @session.send_keys(typed)
-  _ = @look()
-  while @app.attempt().sliding is not none { _ = @wait(100ms) }
-  @look()
-}
-
-// Also waits for any clue, by doing the work of the thinker's task.
-fn Player.press(edit self, typed: Str) -> Text {
-  screen = @type_ahead(typed)
-  question = Thinker.take_question() else return screen
-  Thinker.settle(question.answer())
-  @look()
-}
-
-fn screen_after(level_number: Size, typed: Str) -> Text {
-  var player = Player.new(level_number)
-  player.press(typed)
-}
 
 test "the first level is won as its lesson says" {
   var player = Player.new(1)
@@ -82,12 +41,6 @@ test "a tie is pointed out" {
   expect screen.contains("Leo and Max feel just what you do")
   expect screen.contains("Leo  B3 B4 B5  tie") and screen.contains("Max  B3 B4 B5  tie")
 }
-
-// The levels' marks come just before the count of moves.
-fn marks(screen: Str) -> Text { screen.cut_text("   Moves ").0.cut_last(' ').1 else "" }
-
-// The status line lies under the header and the board.
-fn status_line(screen: Str) -> Text { screen.lines()[1 + board_rows].trim() }
 
 test "a slide that passes ownership away and back says so" {
   screen = screen_after(1, "hwdbdhsawdaswbda" + each("", "wu", "ru"))
@@ -209,23 +162,6 @@ test "Enter skips a level that has a mark, and does nothing on one whose bell is
   expect player.press("\r") == restarted
 }
 
-table slide_key(direction: Direction) -> Str {
-  :up    => "w"
-  :down  => "s"
-  :left  => "a"
-  :right => "d"
-}
-
-fn winning_keys(level: Level) -> Text {
-  var typed = ""
-  for move in level.winning_moves() {
-    tabs = if move.piece is :tool(at) { at + 1 } else { 0 }
-    typed.add("h{"\t".repeat(tabs)}{slide_key(move.direction)}")
-  }
-
-  typed
-}
-
 test "the whole game can be played through" {
   screen = screen_after(1, levels.all.map(level => winning_keys(level) + "\r").join(""))
   expect screen.contains("************") and screen.contains("Give yourself a hand!")
@@ -251,8 +187,6 @@ test "a clue names the next move, or the way back, until the next key" {
   expect screen_after(1, "shwadc").contains("Undo 3 moves.")
   expect not screen_after(1, each("cd", "dhsc")).contains("Clue:")
 }
-
-fn Player.status_after(edit self, typed: Str) -> Text { status_line(@press(typed)) }
 
 const first_nudge = "Clue: 2 moves to the bell, and Leo is your next hand. C again for a move."
 
@@ -322,7 +256,7 @@ test "while it thinks, only the status line changes, even through a resize" {
   before = player.press("s").lines().map(line => copy line)
   thinking = player.type_ahead("c")
   expect status_line(thinking) == "Thinking…"
-  expect every at, line in thinking.lines() { at == 1 + board_rows or line == before[at] }
+  expect every at, line in thinking.lines() { at == status_row or line == before[at] }
 
   player.session.resize(each((100, 30), (20, 5)))
   expect shows_every_touch(player.look(), player.app.attempt().board)
@@ -375,17 +309,6 @@ test "asking for a clue changes nothing in the game, except that its move makes 
 
 const own_win = "Ding! 2 moves, which is par. Press Enter to go on."
 const helped_win = "Ding! 2 moves, with a clue. Press Enter to go on."
-
-// Types each run of keys at once, and waits for any clue before the next. Spaces part the runs.
-fn Player.play(edit self, runs: Str) -> Text {
-  for typed in runs.split(' ') { _ = @press(typed) }
-  @look()
-}
-
-fn screen_after_play(runs: Str) -> Text {
-  var player = Player.new(1)
-  player.play(runs)
-}
 
 test "a c lets Enter go on, and is replaced by a win of my own" {
   var player = Player.new(1)
@@ -488,7 +411,7 @@ test "a helped win in par neither raises a mark nor lowers one" {
 
 const says_helped = "A clue helped this try. R begins a fresh one."
 
-fn line_under_status(screen: Str) -> Text { screen.lines()[2 + board_rows].trim() }
+fn line_under_status(screen: Str) -> Text { screen.lines()[status_row + 1].trim() }
 
 fn Player.says_helped_after(edit self, runs: Str) -> Bool {
   line = line_under_status(@play(runs))
@@ -528,8 +451,8 @@ test "it shifts nothing, and a small window leaves it out" {
   before = player.press(each("", "?", "dswaq")).lines().map(line => copy line)
   player.app.attempt().note_help()
   screen = player.look()
-  expect line_under_status(screen) == says_helped and before[2 + board_rows].is_blank()
-  expect every at, line in screen.lines() { at == 2 + board_rows or line == before[at] }
+  expect line_under_status(screen) == says_helped and before[status_row + 1].is_blank()
+  expect every at, line in screen.lines() { at == status_row + 1 or line == before[at] }
 
   player.session.resize((80, 23))
   expect not player.look().contains("helped")
@@ -656,36 +579,6 @@ test "a small window asks under the touches, even if it's hiding the rules" {
   expect player.session.has_quit()
 }
 
-// Each hand has one line, which has its touches, and then says whether it's alive or in a tie.
-fn shows_every_touch(screen: Str, board: Board) -> Bool {
-  model = Model.of(board)
-  every hand, memory in model.felt {
-    slots = List<Text>.filled(3 - memory.size, "--") + memory.map(touch => code_of(touch))
-    mark = if hand == model.owner { "YOU" } else if model.alike().has(hand) { "tie" } else { "" }
-    start = "{hand_names[hand]}  {slots.join(" ")}"
-    screen.count(start) == 1 and rest_of_line(screen, start) == mark
-  }
-}
-
-fn shows_board(screen: Str, attempt: Attempt) -> Bool {
-  held: Piece? = if attempt.sliding is not none or attempt.board.has_rung {
-    none
-  } else {
-    attempt.selected
-  }
-
-  scene.picture(attempt.board, held).text().lines().all(line => screen.contains(line))
-}
-
-fn code_of(touch: Touch) -> Text {
-  "{touch.kind.name.first_bytes(1).upper_ascii()}{touch.finger}"
-}
-
-fn rest_of_line(screen: Str, start: Str) -> Text {
-  rest = screen.cut_text(start).1 else ""
-  rest.cut('\n').0.cut_text("│").0.trim()
-}
-
 test "every hand's touches are in view at every moment of every solution" {
   index = each(0..levels.all.size)
   var player = Player.new(index + 1)
@@ -714,20 +607,6 @@ test "every hand's touches are in view after any keys, in any window" (
     player.session.send_keys("{choosable[choice % choosable.size]}")
     screen = player.wait(50ms)
     expect shows_every_touch(screen, player.app.attempt().board)
-  }
-}
-
-// Whether this is the right status line, when no clue has been asked for. `owners` has who was mine
-// at each cell of the last move.
-fn is_right_status(line: Str, now: Model, owners: [Int]) -> Bool {
-  if now.has_rung { return line.starts_with("Ding!") }
-  if now.alike().size > 1 { return line.contains("feel just what you do") }
-  var names = owners.map(hand => hand_names[hand])
-  names.dedup()
-  line == match names {
-    [] | [_] => ""
-    [was, heir] => "{heir} tingles, and is yours. {was} goes limp."
-    else => "You pass from {names.join(" to ")}."
   }
 }
 

@@ -1,0 +1,139 @@
+// Plays the game in a Session, which runs the view with no terminal, and reads what's on its
+// screen. A file that uses this needs `with Thinker = Thoughts.new()`.
+import extra/term_ui as ui
+import ./app { App }
+import ./attempt { Attempt }
+import ./board { Board, Piece }
+import ./body { Touch }
+import ./levels { Level }
+import ./model { Model }
+import ./room { Direction }
+import ./scene { hand_names }
+import ./thinker { Thinker }
+import ./view { show }
+
+pub data Player { app: App, session: ui.Session }
+
+pub fn Player.new(level_number: Size) -> Player {
+  Player { app: App.new(level_number - 1), session: ui.Session.new((80, 24)) }
+}
+
+// As on a terminal, some time goes by between a frame and whatever comes next.
+pub fn Player.look(edit self) -> Text {
+  edit app = @app
+  frame = @session.render((edit provider) => with ui.View = edit provider { show(edit app) })
+  @session.advance(1us)
+  frame.text()
+}
+
+pub fn Player.wait(edit self, time: Duration) -> Text {
+  for _ in 0..time.ms() / 25 {
+    _ = @look()
+    @session.advance(25ms)
+  }
+
+  @look()
+}
+
+// Returns the screen once the keys have been typed, and any slide has ended. No clue is ready yet.
+pub fn Player.type_ahead(edit self, typed: Str) -> Text {
+  @session.send_keys(typed)
+  _ = @look()
+  while @app.attempt().sliding is not none { _ = @wait(100ms) }
+  @look()
+}
+
+// Also waits for any clue, by doing the work of the thinker's task.
+pub fn Player.press(edit self, typed: Str) -> Text {
+  screen = @type_ahead(typed)
+  question = Thinker.take_question() else return screen
+  Thinker.settle(question.answer())
+  @look()
+}
+
+// Types each run of keys at once, and waits for any clue before the next. Spaces part the runs.
+pub fn Player.play(edit self, runs: Str) -> Text {
+  for typed in runs.split(' ') { _ = @press(typed) }
+  @look()
+}
+
+pub fn Player.status_after(edit self, typed: Str) -> Text { status_line(@press(typed)) }
+
+pub fn screen_after(level_number: Size, typed: Str) -> Text {
+  var player = Player.new(level_number)
+  player.press(typed)
+}
+
+pub fn screen_after_play(runs: Str) -> Text {
+  var player = Player.new(1)
+  player.play(runs)
+}
+
+pub table slide_key(direction: Direction) -> Str {
+  :up    => "w"
+  :down  => "s"
+  :left  => "a"
+  :right => "d"
+}
+
+pub fn winning_keys(level: Level) -> Text {
+  var typed = ""
+  for move in level.winning_moves() {
+    tabs = if move.piece is :tool(at) { at + 1 } else { 0 }
+    typed.add("h{"\t".repeat(tabs)}{slide_key(move.direction)}")
+  }
+
+  typed
+}
+
+// The status line lies under the header and the board.
+pub const status_row = 16
+
+pub fn status_line(screen: Str) -> Text { screen.lines()[status_row].trim() }
+
+// The levels' marks come just before the count of moves.
+pub fn marks(screen: Str) -> Text { screen.cut_text("   Moves ").0.cut_last(' ').1 else "" }
+
+pub fn rest_of_line(screen: Str, start: Str) -> Text {
+  rest = screen.cut_text(start).1 else ""
+  rest.cut('\n').0.cut_text("│").0.trim()
+}
+
+// Each hand has one line, which has its touches, and then says whether it's alive or in a tie.
+pub fn shows_every_touch(screen: Str, board: Board) -> Bool {
+  model = Model.of(board)
+  every hand, memory in model.felt {
+    slots = List<Text>.filled(3 - memory.size, "--") + memory.map(touch => code_of(touch))
+    mark = if hand == model.owner { "YOU" } else if model.alike().has(hand) { "tie" } else { "" }
+    start = "{hand_names[hand]}  {slots.join(" ")}"
+    screen.count(start) == 1 and rest_of_line(screen, start) == mark
+  }
+}
+
+fn code_of(touch: Touch) -> Text {
+  "{touch.kind.name.first_bytes(1).upper_ascii()}{touch.finger}"
+}
+
+pub fn shows_board(screen: Str, attempt: Attempt) -> Bool {
+  held: Piece? = if attempt.sliding is not none or attempt.board.has_rung {
+    none
+  } else {
+    attempt.selected
+  }
+
+  scene.picture(attempt.board, held).text().lines().all(line => screen.contains(line))
+}
+
+// Whether this is the right status line, when no clue has been asked for. `owners` has who was mine
+// at each cell of the last move.
+pub fn is_right_status(line: Str, now: Model, owners: [Int]) -> Bool {
+  if now.has_rung { return line.starts_with("Ding!") }
+  if now.alike().size > 1 { return line.contains("feel just what you do") }
+  var names = owners.map(hand => hand_names[hand])
+  names.dedup()
+  line == match names {
+    [] | [_] => ""
+    [was, heir] => "{heir} tingles, and is yours. {was} goes limp."
+    else => "You pass from {names.join(" to ")}."
+  }
+}
