@@ -5,6 +5,7 @@ import ./app { App }
 import ./attempt { Attempt }
 import ./board { Board, Piece }
 import ./body { Touch }
+import ./clue { Clue }
 import ./levels { Level }
 import ./model { Model }
 import ./room { Direction }
@@ -43,30 +44,32 @@ pub fn Player.type_ahead(edit self, typed: Str) -> Text {
   @look()
 }
 
-// Also waits for any clue, by doing the work of the thinker's task.
-pub fn Player.press(edit self, typed: Str) -> Text {
-  screen = @type_ahead(typed)
-  question = Thinker.take_question() else return screen
-  Thinker.settle(question.answer())
-  @look()
+// Types each run of keys at once, and waits for its slide and any clue before the next. Spaces part
+// the runs.
+pub fn Player.press(edit self, runs: Str) -> Text {
+  var screen = ""
+  for typed in runs.split(' ') {
+    screen = @type_ahead(typed)
+    question = Thinker.take_question() else continue
+    Thinker.settle(question.answer())
+    screen = @look()
+  }
+
+  screen
 }
 
-// Types each run of keys at once, and waits for any clue before the next. Spaces part the runs.
-pub fn Player.play(edit self, runs: Str) -> Text {
-  for typed in runs.split(' ') { _ = @press(typed) }
-  @look()
-}
+pub fn Player.status_after(edit self, runs: Str) -> Text { status_line(@press(runs)) }
 
-pub fn Player.status_after(edit self, typed: Str) -> Text { status_line(@press(typed)) }
-
-pub fn screen_after(level_number: Size, typed: Str) -> Text {
+pub fn screen_after(level_number: Size, runs: Str) -> Text {
   var player = Player.new(level_number)
-  player.press(typed)
+  player.press(runs)
 }
 
-pub fn screen_after_play(runs: Str) -> Text {
-  var player = Player.new(1)
-  player.play(runs)
+// Does the work of the thinker's task on the question that `type_ahead` left waiting. The clue
+// isn't ready for the screen until it's given to `Thinker.settle`.
+pub fn work_out_clue(limit: Size? = none) -> Clue {
+  question = Thinker.take_question() else panic("nothing was asked")
+  if limit is some(positions) { question.answer(positions) } else { question.answer() }
 }
 
 pub table slide_key(direction: Direction) -> Str {
@@ -85,6 +88,13 @@ pub fn winning_keys(level: Level) -> Text {
 
   typed
 }
+
+// For each of the first three levels, keys that win from its start: in par, and then over par.
+pub const winning_phrases: List<List<Text>> = [
+  ["dhs", "dhws"],
+  ["dafdhwd", "dafdhwswd"],
+  ["dhds", "dhdws"],
+]
 
 // The status line lies under the header and the board.
 pub const status_row = 16

@@ -5,8 +5,8 @@ import ./levels { Level }
 import ./model { Model }
 import ./plan
 import ./player {
-  Player, is_right_status, marks, rest_of_line, screen_after, screen_after_play, shows_board,
-  shows_every_touch, slide_key, status_line, status_row, winning_keys,
+  Player, is_right_status, marks, rest_of_line, screen_after, shows_board, shows_every_touch,
+  slide_key, status_line, status_row, winning_keys, winning_phrases, work_out_clue,
 }
 import ./room { Direction }
 import ./thinker { Thoughts }
@@ -232,8 +232,7 @@ test "a clue takes the line from a tie, and begins again after any other key" {
 test "every C says so if a clue can't tell" {
   var player = Player.new(1)
   _ = player.type_ahead("sdc")
-  question = Thinker.take_question() else panic("nothing was asked")
-  Thinker.settle(question.answer(limit: 1))
+  Thinker.settle(work_out_clue(limit: 1))
   for typed in ["", "c", "c"] {
     expect player.status_after(typed)
       == "Clue: I can't tell if there's a way from here. Undo at most 2 moves."
@@ -245,8 +244,7 @@ test "every C says so if a clue can't tell" {
 test "a clue that gives up on the fewest undos says at most" {
   var player = Player.new(1)
   _ = player.type_ahead("shwadc")
-  question = Thinker.take_question() else panic("nothing was asked")
-  Thinker.settle(question.answer(limit: 12_000))
+  Thinker.settle(work_out_clue(limit: 12_000))
   expect status_line(player.look())
     == "Clue: there's no way to the bell from here. Undo at most 4 moves."
 }
@@ -268,9 +266,9 @@ test "while it thinks, only the status line changes, even through a resize" {
 test "a C while it thinks is the second press, and doesn't start it again" {
   var player = Player.new(1)
   _ = player.type_ahead("c")
-  question = Thinker.take_question() else panic("nothing was asked")
+  clue = work_out_clue()
   expect status_line(player.type_ahead("c")) == "Thinking…"
-  Thinker.settle(question.answer())
+  Thinker.settle(clue)
   expect status_line(player.look()) == "Clue: slide the brush right."
 }
 
@@ -279,10 +277,10 @@ test "any other key ends the thinking and does its job, and that answer never tu
   expected = screen_after(1, "s{typed}")
   var player = Player.new(1)
   _ = player.type_ahead("sc")
-  abandoned = Thinker.take_question() else panic("nothing was asked")
+  abandoned = work_out_clue()
   screen = player.type_ahead(typed)
   expect not Thinker.is_thinking()
-  Thinker.settle(abandoned.answer())
+  Thinker.settle(abandoned)
   expect player.look() == screen
   expect player.press("") == expected
 }
@@ -312,33 +310,33 @@ const helped_win = "Ding! 2 moves, with a clue. Press Enter to go on."
 
 test "a c lets Enter go on, and is replaced by a win of my own" {
   var player = Player.new(1)
-  expect status_line(player.play("c c")) == "Clue: slide the brush right."
+  expect player.status_after("c c") == "Clue: slide the brush right."
   expect player.status_after("dhs") == helped_win and marks(player.look()) == "c···········"
   expect player.press("\r").contains("2. Mirror image")
   expect player.status_after("prdhs") == own_win and marks(player.look()) == "*···········"
 }
 
 test "nudges are free" {
-  screen = screen_after_play("c d c h c s")
+  screen = screen_after(1, "c d c h c s")
   expect status_line(screen) == own_win and marks(screen) == "*···········"
 }
 
 test "a try stays helped when its moves are undone" {
   var player = Player.new(1)
-  expect status_line(player.play("d c c")) == "Clue: slide your hand down."
+  expect player.status_after("d c c") == "Clue: slide your hand down."
   expect player.status_after("udhws") == "Ding! 3 moves, with a clue. Press Enter to go on."
   expect marks(player.look()) == "c···········"
 }
 
 test "R begins a fresh try, even at Moves 0" {
-  screen = screen_after_play("c c rdhws")
+  screen = screen_after(1, "c c rdhws")
   expect status_line(screen) == "Ding! 3 moves. Press Enter to go on."
   expect marks(screen) == "+···········"
 }
 
 test "a clue that says to undo is free" {
   var player = Player.new(1)
-  expect status_line(player.play("shwad c c"))
+  expect player.status_after("shwad c c")
     == "Clue: there's no way to the bell from here. Undo 3 moves."
   expect marks(player.press("uuuudhs")) == "*···········"
 }
@@ -346,15 +344,14 @@ test "a clue that says to undo is free" {
 test "so is one that can't tell" {
   var player = Player.new(1)
   _ = player.type_ahead("sdcc")
-  question = Thinker.take_question() else panic("nothing was asked")
-  Thinker.settle(question.answer(limit: 1))
+  Thinker.settle(work_out_clue(limit: 1))
   expect status_line(player.look()).starts_with("Clue: I can't tell")
   expect player.status_after("uudhs") == own_win
 }
 
 test "each level has a try of its own, which waits for it" {
   var player = Player.new(2)
-  expect status_line(player.play("c c")) == "Clue: slide feather 1 right."
+  expect player.status_after("c c") == "Clue: slide feather 1 right."
   expect player.status_after("pdhs") == own_win
   expect player.status_after("nda\tdhwd") == "Ding! 5 moves, with a clue. Press Enter to go on."
   expect marks(player.look()) == "*c··········"
@@ -367,12 +364,11 @@ test "a move is free if I end the thinking before it appears" {
 }
 
 test "a move is free if it's ready, but a key comes before it's drawn" {
-  expect status_line(screen_after_play("c cdhs")) == own_win
+  expect status_line(screen_after(1, "c cdhs")) == own_win
 
   var player = Player.new(1)
   _ = player.type_ahead("cc")
-  question = Thinker.take_question() else panic("nothing was asked")
-  Thinker.settle(question.answer())
+  Thinker.settle(work_out_clue())
   expect player.status_after("dhs") == own_win
 }
 
@@ -398,15 +394,15 @@ test "a move that was shown still counts once the window has shrunk" {
 }
 
 test "undoing a restart goes back to the earlier try, helped or not" {
-  expect status_line(screen_after_play("d cc " + each("ru", "rru", "rsuu") + "hs")) == helped_win
-  expect status_line(screen_after_play("dr cc uhs")) == own_win
-  expect status_line(screen_after_play("cc dhs rdhs uuu")) == helped_win
-  expect status_line(screen_after_play("dhsr cc dhs uuu")) == own_win
+  expect status_line(screen_after(1, "d cc " + each("ru", "rru", "rsuu") + "hs")) == helped_win
+  expect status_line(screen_after(1, "dr cc uhs")) == own_win
+  expect status_line(screen_after(1, "cc dhs rdhs uuu")) == helped_win
+  expect status_line(screen_after(1, "dhsr cc dhs uuu")) == own_win
 }
 
 test "a helped win in par neither raises a mark nor lowers one" {
   (runs, mark) = each(("dhws r cc dhs", "+"), ("cc dhs r dhws", "+"), ("dhs uu cc dhs", "*"))
-  expect marks(screen_after_play(runs)) == "{mark}···········"
+  expect marks(screen_after(1, runs)) == "{mark}···········"
 }
 
 const says_helped = "A clue helped this try. R begins a fresh one."
@@ -414,7 +410,7 @@ const says_helped = "A clue helped this try. R begins a fresh one."
 fn line_under_status(screen: Str) -> Text { screen.lines()[status_row + 1].trim() }
 
 fn Player.says_helped_after(edit self, runs: Str) -> Bool {
-  line = line_under_status(@play(runs))
+  line = line_under_status(@press(runs))
   expect line == says_helped or line == ""
   line == says_helped
 }
@@ -440,8 +436,7 @@ test "it stops saying so when I've undone my way out of one" {
 test "that line comes in the same frame as the clue's move" {
   var player = Player.new(1)
   expect line_under_status(player.type_ahead("cc")) == ""
-  question = Thinker.take_question() else panic("nothing was asked")
-  Thinker.settle(question.answer())
+  Thinker.settle(work_out_clue())
   screen = player.look()
   expect screen.contains("Clue: slide") and line_under_status(screen) == says_helped
 }
@@ -525,13 +520,13 @@ const asks_to_quit = "Quit? Y quits, and loses your marks and moves. Any other k
 
 test "Q quits at once if there's nothing to lose" {
   var player = Player.new(1)
-  _ = player.play(each("q", "Q", "a\tc q", "d u q", "cc q", "r q"))
+  _ = player.press(each("q", "Q", "a\tc q", "d u q", "cc q", "r q"))
   expect player.session.has_quit()
 }
 
 test "Q asks first if there's a mark, or a move or a restart in any level" {
   var player = Player.new(1)
-  before = player.play(each("d", "dr", "dn", "drn", "dhsuu", "dhsuun", "cc dhsuu"))
+  before = player.press(each("d", "dr", "dn", "drn", "dhsuu", "dhsuun", "cc dhsuu"))
   expect player.status_after("q") == asks_to_quit and not player.session.has_quit()
   expect player.press("x") == before
   _ = player.press(each("qy", "QY"))
@@ -565,7 +560,7 @@ test "a paste doesn't answer the question" {
 test "Q only closes the rules" {
   var player = Player.new(1)
   before = player.press(each("", "dhs"))
-  expect player.play("? q") == before and not player.session.has_quit()
+  expect player.press("? q") == before and not player.session.has_quit()
 }
 
 test "a small window asks under the touches, even if it's hiding the rules" {
@@ -653,7 +648,7 @@ test "the status line names each owner so far, at every cell and after every und
     expect is_right_status(status_line(player.press(slide_key(direction))), model, owners)
   }
 
-  for line in reverse lines { expect status_line(player.press("u")) == line }
+  for line in reverse lines { expect player.status_after("u") == line }
 }
 
 test "slides along those lanes pass ownership many times, and back to where it was" {
@@ -894,13 +889,6 @@ test "that typing ends games in both ways, and leaves others running" {
   expect endings.any(ending => ending is some(last_keys) and last_keys.ends_with("q"))
 }
 
-// For each of the first three levels, keys that restart it and win: in par, and then over par.
-const winning_phrases: List<List<Text>> = [
-  ["rdhs", "rdhws"],
-  ["rdafdhwd", "rdafdhwswd"],
-  ["rdhds", "rdhdws"],
-]
-
 // Random keys seldom win a level twice, so this types whole wins among undos and restarts, and
 // several of them at once.
 test "marks and Enter go by the best wins, as they do in a plain game" (seed: u64) {
@@ -911,7 +899,8 @@ test "marks and Enter go by the best wins, as they do in a plain game" (seed: u6
     var typed = ""
     for _ in 0..=rng.below(3) {
       way_back: Text = if game.at == winning_phrases.size { "p" } else { "n" }
-      choosable = winning_phrases.get(game.at).map(wins => wins + wins + others) else [way_back]
+      wins = winning_phrases.get(game.at).map(phrases => phrases.map(keys => "r{keys}"))
+      choosable = wins.map(restarted => restarted + restarted + others) else [way_back]
       phrase = choosable[rng.below(choosable.size)]
       for key in phrase.chars { game.press(key, true) }
       typed.add(phrase)
@@ -925,9 +914,6 @@ test "marks and Enter go by the best wins, as they do in a plain game" (seed: u6
   }
 }
 
-// Wins in the first two levels, in par and over it, that don't begin with a restart.
-const wins_from_the_start: List<List<Text>> = [["bdhs", "bdhws"], ["h\tdafdhwd", "h\tdafdhwswd"]]
-
 // Plays at random among clues, wins, undos and restarts, and checks each screen against a plain
 // game. A clue may be left unanswered, or be answered in a small window. Returns the marks.
 fn check_play_with_clues(seed: u64) -> Text {
@@ -935,7 +921,9 @@ fn check_play_with_clues(seed: u64) -> Text {
   var rng = random.new(seed), player = Player.new(1), game = PlainGame.new(0)
   for _ in 0..20 {
     other_level: Text = if game.at == 0 { "n" } else { "p" }
-    choosable = wins_from_the_start[game.at] + wins_from_the_start[game.at] + others + [other_level]
+    hold_first_tool = ["b", "h\t"][game.at]
+    wins = winning_phrases[game.at].map(keys => "{hold_first_tool}{keys}")
+    choosable = wins + wins + others + [other_level]
     typed = choosable[rng.below(choosable.size)]
     for key in typed.chars { game.press(key, true) }
     game.see(player.type_ahead(typed))
@@ -982,5 +970,5 @@ test "that play earns each of the marks" {
 test "those phrases do win, in par and over it" {
   index = each(0..winning_phrases.size)
   (which, mark) = each((0, "*"), (1, "+"))
-  expect marks(screen_after(index + 1, winning_phrases[index][which])).contains(mark)
+  expect marks(screen_after(index + 1, "r{winning_phrases[index][which]}")).contains(mark)
 }
