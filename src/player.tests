@@ -99,6 +99,8 @@ pub const winning_phrases: List<List<Text>> = [
 // The status line lies under the header and the board.
 pub const status_row = 16
 
+pub const says_helped = "A clue helped this try. R begins a fresh one."
+
 pub fn status_line(screen: Str) -> Text { screen.lines()[status_row].trim() }
 
 // The levels' marks come just before the count of moves.
