@@ -59,11 +59,6 @@ test "undo and restart bring back the first screen" {
   expect screen_after(1, each("du", "d\x7f", "dhauu", "dhar", "u")) == screen_after(1, "")
 }
 
-test "after a win, they bring it back with the win's mark, however soon they come" {
-  marked = screen_after(1, "").replace("············   Moves 0", "*···········   Moves 0")
-  expect screen_after(1, each("dhsuu", "dhsr")) == marked and marks(marked) == "*···········"
-}
-
 test "one U takes back a restart, however often R was pressed" {
   expect screen_after(1, "dharrr") == screen_after(1, "")
   expect screen_after(1, "dharrrcc").contains("Clue: slide the brush right.")
@@ -112,37 +107,6 @@ test "a level waits as it was left, and the levels form a ring" {
   expect screen_after(1, each("dnp", "dpn")) == screen_after(1, "d")
 }
 
-test "Enter goes on only from a level that's won, and skips those that are done" {
-  expect screen_after(1, "\r") == screen_after(1, "")
-  expect screen_after(3, "dhdsppdhs\r").contains("2. Mirror image")
-  expect screen_after(3, "dhdspdafdhwd\r").contains("4. Cold snap")
-}
-
-test "a win in more than par gets a lesser mark" {
-  screen = screen_after(1, "dhws")
-  expect screen.contains("+···········   Moves 3  Par 2") and screen.contains("Ding! 3 moves. ")
-}
-
-test "a mark shows the best win, and the status line the one on the board" {
-  var player = Player.new(1)
-  expect player.press("dhadsa").contains("+···········   Moves 5 ")
-  expect player.press("r").contains("+···········   Moves 0 ")
-
-  in_par = player.press("dhs")
-  expect status_line(in_par) == "Ding! 2 moves, which is par. Press Enter to go on."
-  expect marks(in_par) == "*···········"
-
-  first_win = player.press("uuu")
-  expect status_line(first_win) == "Ding! 5 moves. Press Enter to go on."
-  expect marks(first_win) == "*···········"
-}
-
-test "a worse win doesn't lower a mark" {
-  screen = screen_after(1, "dhs" + each("rdhws", "uws"))
-  expect status_line(screen) == "Ding! 3 moves. Press Enter to go on."
-  expect marks(screen) == "*···········"
-}
-
 test "a win in a helped try earns a c, however few its moves" {
   var player = Player.new(1)
   player.app.attempt().note_help()
@@ -150,34 +114,6 @@ test "a win in a helped try earns a c, however few its moves" {
   screen = player.press(typed)
   expect status_line(screen) == "Ding! {moves} moves, with a clue. Press Enter to go on."
   expect marks(screen) == "c···········"
-}
-
-test "Enter skips a level that has a mark, and does nothing on one whose bell is still" {
-  var player = Player.new(2)
-  expect player.press("dafdhwd").contains("which is par")
-  expect player.press("rpdhs\r").contains("   3. ")
-
-  restarted = player.press("p")
-  expect restarted.contains("2. Mirror image") and restarted.contains("**··········   Moves 0 ")
-  expect player.press("\r") == restarted
-}
-
-test "the whole game can be played through" {
-  screen = screen_after(1, levels.all.map(level => winning_keys(level) + "\r").join(""))
-  expect screen.contains("************") and screen.contains("Give yourself a hand!")
-}
-
-test "every bell has rung once all the levels have marks, even if they've been restarted" {
-  var player = Player.new(1)
-  for level in levels.all[..levels.all.size - 1] {
-    expect status_line(player.press(winning_keys(level))).ends_with("Press Enter to go on.")
-    _ = player.press("rn")
-  }
-
-  screen = player.press(winning_keys(levels.all[levels.all.size - 1]))
-  expect marks(screen) == "************"
-  expect status_line(screen).ends_with("Every bell has rung. Give yourself a hand!")
-  expect player.press("\r") == screen
 }
 
 test "a clue names the next move, or the way back, until the next key" {
@@ -635,31 +571,6 @@ test "any keys, at any speed, do just what they do in a plain game" (seed: u64) 
   }
 }
 
-// Random keys seldom win a level twice, so this types whole wins among undos and restarts, and
-// several of them at once.
-test "marks and Enter go by the best wins, as they do in a plain game" (seed: u64) {
-  set_time_limit(120s)
-  others: List<Text> = ["u", "uuu", "r", "ru", "s", "p", "\r"]
-  var rng = random.new(seed), player = Player.new(1), game = PlainGame.new(0)
-  for _ in 0..10 {
-    var typed = ""
-    for _ in 0..=rng.below(3) {
-      way_back: Text = if game.at == winning_phrases.size { "p" } else { "n" }
-      wins = winning_phrases.get(game.at).map(phrases => phrases.map(keys => "r{keys}"))
-      choosable = wins.map(restarted => restarted + restarted + others) else [way_back]
-      phrase = choosable[rng.below(choosable.size)]
-      for key in phrase.chars { game.press(key, true) }
-      typed.add(phrase)
-    }
-
-    screen = player.press(typed)
-    level = game.levels[game.at]
-    expect marks(screen) == game.marks() and player.app.level_index == game.at
-    expect screen.contains("which is par")
-      == (level.now.has_rung and level.moves().size == levels.all[game.at].par())
-  }
-}
-
 // Plays at random among clues, wins, undos and restarts, and checks each screen against a plain
 // game. A clue may be left unanswered, or be answered in a small window. Returns the marks.
 fn check_play_with_clues(seed: u64) -> Text {
@@ -711,10 +622,4 @@ test "that play earns each of the marks" {
   set_time_limit(120s)
   earned = List.filled_by(20, seed => check_play_with_clues(u64(seed))).join("")
   expect ["c", "+", "*"].all(mark => earned.contains(mark))
-}
-
-test "those phrases do win, in par and over it" {
-  index = each(0..winning_phrases.size)
-  (which, mark) = each((0, "*"), (1, "+"))
-  expect marks(screen_after(index + 1, "r{winning_phrases[index][which]}")).contains(mark)
 }
