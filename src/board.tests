@@ -230,7 +230,7 @@ fn crowded_room(edit rng: random.Rng) -> Board {
   board else crowded_room(edit rng)
 }
 
-test "the model agrees in crowded rooms too" (seed: u64) {
+test "the board agrees with the model in crowded rooms" (seed: u64) {
   set_time_limit(120s)
   var rng = random.new(seed)
   for _ in 0..5 {

@@ -51,8 +51,8 @@ fn Game.fewest_undos(self) -> Int {
   @trail.reversed().find_where(at => @atlas.distances[at] is not none) else panic("no way at all")
 }
 
-// How far back a clue sent the player when it knew only the level's solution.
-fn Game.old_undos(self) -> Int {
+// How far back the latest board on the level's known solution is. No clue sends the player further.
+fn Game.undos_to_known_solution(self) -> Int {
   var board = @level.start(), path: List<Board> = [board]
   for move in @level.winning_moves() {
     board.slide(move)
@@ -78,7 +78,7 @@ fn Game.right_clue(self) -> Clue {
 // Enough to settle a clue. It needn't search from a position on the known solution to send the
 // player back there.
 fn Game.positions_needed(self) -> Size {
-  searches = min(@fewest_undos() + 1, max(@old_undos(), 1))
+  searches = min(@fewest_undos() + 1, max(@undos_to_known_solution(), 1))
   @atlas.count_reached(@trail.last_items(searches))
 }
 
@@ -123,7 +123,7 @@ test "under any limit, a clue is true, and following the clues wins" (seed: u64)
     match clue {
       :way(_) | :no_way(:fewest(_)) => expect clue == game.right_clue()
       :no_way(:at_most(undos)) => {
-        expect game.right_clue() is :no_way(_) and undos == game.old_undos()
+        expect game.right_clue() is :no_way(_) and undos == game.undos_to_known_solution()
         expect game.positions_needed() > limit
       }
       :cant_tell(_) => expect not is_settled
@@ -131,7 +131,7 @@ test "under any limit, a clue is true, and following the clues wins" (seed: u64)
 
     var attempt = copy game.attempt
     if clue is :no_way(:fewest(undos) | :at_most(undos)) | :cant_tell(undos) {
-      expect max(game.fewest_undos(), 1) <= undos <= game.old_undos()
+      expect max(game.fewest_undos(), 1) <= undos <= game.undos_to_known_solution()
       for _ in 0..undos { attempt.undo() }
     }
 
@@ -139,7 +139,7 @@ test "under any limit, a clue is true, and following the clues wins" (seed: u64)
   }
 }
 
-test "those games get every kind of clue" {
+test "random games in small rooms get every kind of clue" {
   set_time_limit(120s)
   var rng = random.new(1), seen = Set<Text>()
   for _ in 0..100 {
@@ -148,7 +148,8 @@ test "those games get every kind of clue" {
       seen.add(match ask(game.level, game.attempt, limit) {
         :way(way) => if way.next_hand is none { "same hand" } else { "next hand" }
         :no_way(:at_most(undos)) if undos > game.fewest_undos() => "too far back"
-        :no_way(:fewest(undos)) if 1 < undos < game.old_undos() => "less far back than it was"
+        :no_way(:fewest(undos)) if 1 < undos < game.undos_to_known_solution() =>
+          "short of the known solution"
         :no_way(_) => "no way"
         :cant_tell(_) => "can't tell"
       })
@@ -159,7 +160,7 @@ test "those games get every kind of clue" {
     "same hand",
     "next hand",
     "too far back",
-    "less far back than it was",
+    "short of the known solution",
     "no way",
     "can't tell",
   ])

@@ -89,7 +89,7 @@ test "no level can be won without changing hands" {
   expect not might_win_alone(all[each(0..all.size)].start())
 }
 
-test "that check sees a bell in the open, in a wall, or past a gate that the hand can open" {
+test "might_win_alone sees a bell in the open, in a wall, or past a gate that the hand can open" {
   board = plan.read(
     each(
       "12345...\naaaaa..!\naaaaa...",

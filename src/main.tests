@@ -23,7 +23,7 @@ test "q and then y quit, and the terminal is put back" {
 }
 
 test "a slip onto Q after a win doesn't end the game" {
-  screen = screen_after(["dhs", "q", each("w", "q", "\x1b[E"), "y", "uu"])
+  screen = terminal_after(["dhs", "q", each("w", "q", "\x1b[E"), "y", "uu"])
   expect screen.contains("*···········   Moves 0 ")
 }
 
@@ -40,7 +40,7 @@ test "the terminal is put back after SIGTERM" {
   expect Terminal.mode is :normal and Signals.exit_signal == :term
 }
 
-test "it says so if there's no terminal" {
+test "the program says so if there's no terminal" {
   Terminal.attached = false
   expect main() == 1 and Log.lines.any(line => line.contains("can't use the terminal"))
 }
@@ -59,7 +59,7 @@ test "a level that doesn't exist is refused" {
 
 // Types the keys `gap` apart, and returns what's on the screen just before Ctrl-C closes it. A
 // Session can't stand in for this, since it reads keys by its own options and not by main's.
-fn screen_after(keys: [Str], gap: Duration = 1s) -> Text {
+fn terminal_after(keys: [Str], gap: Duration = 1s) -> Text {
   run_as_written()
   Stdout.out = []
   for at, key in keys { Stdin.after(1s + gap * at, key) }
@@ -76,11 +76,11 @@ fn last_screen() -> Text {
 }
 
 test "Alt-R doesn't wipe out a win" {
-  expect screen_after(["dhs", "\x1br"]).contains("Ding! 2 moves")
+  expect terminal_after(["dhs", "\x1br"]).contains("Ding! 2 moves")
 }
 
 test "Alt-D only closes the rules" {
-  screen = screen_after(["?", "\x1bd"])
+  screen = terminal_after(["?", "\x1bd"])
   expect screen.contains("Moves 0") and not screen.contains("Rules")
 }
 
@@ -104,11 +104,11 @@ test "a key that isn't listed changes nothing, and just closes the rules" {
   keys = unlisted_keys()
   key = keys[each(0..keys.size)]
   (position, page) = each(("nd", ""), ("nd", "?"), ("dhs", ""))
-  expect screen_after([position, page, key]) == screen_after([position])
+  expect terminal_after([position, page, key]) == terminal_after([position])
 }
 
 test "Backspace undoes on a terminal that sends it as Ctrl-H" {
-  expect screen_after(["d", "\x08"]).contains("Moves 0")
+  expect terminal_after(["d", "\x08"]).contains("Moves 0")
 }
 
 // Each row has the keys that lead up to it, a key, and the other ways that the same thing is sent.
@@ -125,9 +125,9 @@ const spellings: List<(Text, Text, List<Text>)> = [
 
 test "a listed key works however the terminal sends it" {
   (position, key, others) = spellings[each(0..spellings.size)]
-  expected = screen_after([position, key])
-  expect expected != screen_after([position])
-  for other in others { expect screen_after([position, other]) == expected }
+  expected = terminal_after([position, key])
+  expect expected != terminal_after([position])
+  for other in others { expect terminal_after([position, other]) == expected }
 }
 
 // The ways that a code of three bytes can arrive in pieces.
@@ -140,13 +140,13 @@ test "an arrow or a function key that arrives in pieces isn't taken as a letter"
   (position, code) = each(("", "\x1b[D"), ("", "\x1b[C"), ("", "\x1bOQ"), ("d", "\x1bOR"))
   keys: List<Text> = [position] + splits(code)[each(0..3)]
   gap = each(70ms, 300ms, 1m)
-  expect screen_after(keys.map(key => key[..]), gap) == screen_after([position])
+  expect terminal_after(keys.map(key => key[..]), gap) == terminal_after([position])
 }
 
-test "a capital works after such a key, and after Esc alone" {
-  expected = screen_after(["d"])
-  expect screen_after(["\x1b", "O", "Q", "D"], 300ms) == expected
-  expect screen_after(["\x1b", "D"], 300ms) == expected
+test "a capital works after a key that arrived in pieces, and after Esc alone" {
+  expected = terminal_after(["d"])
+  expect terminal_after(["\x1b", "O", "Q", "D"], 300ms) == expected
+  expect terminal_after(["\x1b", "D"], 300ms) == expected
 }
 
 // A whole arrow, a key that the library can't name, and a paste.
@@ -181,13 +181,13 @@ test "a capital is a letter unless it's straight after Esc and [ or O" (seed: u6
   }
 
   gap = [70ms, 300ms, 1m][rng.below(3)]
-  expect screen_after(pieces.map(piece => piece[..]), gap)
-    == screen_after(plain.map(keys => keys[..]), gap)
+  expect terminal_after(pieces.map(piece => piece[..]), gap)
+    == terminal_after(plain.map(keys => keys[..]), gap)
 }
 
 test "a clue is drawn when it's ready, with no further key" {
-  expect screen_after(["c"]).contains("Clue: 2 moves to the bell, and Leo is your next hand.")
-  expect screen_after(["cc"]).contains("Clue: slide the brush right.")
+  expect terminal_after(["c"]).contains("Clue: 2 moves to the bell, and Leo is your next hand.")
+  expect terminal_after(["cc"]).contains("Clue: slide the brush right.")
 }
 
 test "only the latest clue is drawn, however the keys and the thinking overlap" {

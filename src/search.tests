@@ -19,7 +19,7 @@ fn some_starts(edit rng: random.Rng, atlas: Atlas) -> List<Size> {
     .filter(at => not atlas.boards[at].has_rung)
 }
 
-test "it finds the first of the shortest ways, whatever it has searched before" (seed: u64) {
+test "a search finds the first of the shortest ways, whatever it has searched before" (seed: u64) {
   set_time_limit(120s)
   var rng = random.new(seed)
   atlas = small_room(edit rng).atlas
@@ -29,7 +29,7 @@ test "it finds the first of the shortest ways, whatever it has searched before" 
   }
 }
 
-test "it gives up only past its limit, and a limit never makes it wrong" (seed: u64) {
+test "a search gives up only past its limit, and a limit never makes it wrong" (seed: u64) {
   set_time_limit(120s)
   var rng = random.new(seed)
   atlas = small_room(edit rng).atlas

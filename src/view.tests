@@ -138,7 +138,7 @@ test "the status line names each owner so far, at every cell and after every und
   for line in reverse lines { expect player.status_after("u") == line }
 }
 
-test "slides along those lanes pass ownership many times, and back to where it was" {
+test "slides along the random lanes pass ownership many times, and back to where it was" {
   var rng = random.new(1), handovers = Set<Int>(), has_come_back = false
   for _ in 0..100 {
     var model = Model.of(lane_of_hands(edit rng))
