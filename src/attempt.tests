@@ -3,6 +3,12 @@ import ./plan
 
 fn first_level() -> Attempt { Attempt.new(levels.all[0].start()) }
 
+// Pushes the piece that's held, and finishes its slide.
+pub fn play(edit attempt: Attempt, direction: Direction) {
+  attempt.push(direction)
+  attempt.finish_slide()
+}
+
 test "a slide is played a cell at a time, and counts as one move" {
   var attempt = first_level()
   attempt.push(:right)
@@ -35,8 +41,7 @@ test "pieces are picked in turn, or by kind" {
 
 test "undo gives the old hand back its life and its touches" {
   var attempt = first_level()
-  attempt.push(:right)
-  attempt.finish_slide()
+  play(edit attempt, :right)
   attempt.select_hand()
   expect attempt.board.body.living == 1
   attempt.undo()
@@ -59,10 +64,7 @@ test "any moves can be undone, back to the start" (level: u8, pushes: List<(Bool
 test "a restart is undone exactly after a slide that ended on a touch" {
   var attempt = Attempt.new(levels.all[7].start())
   attempt.select_hand()
-  for direction in [Direction.up, :right, :left] {
-    attempt.push(direction)
-    attempt.finish_slide()
-  }
+  for direction in [Direction.up, :right, :left] { play(edit attempt, direction) }
 
   expect attempt.heirs == [1]
   before = attempt
@@ -73,13 +75,9 @@ test "a restart is undone exactly after a slide that ended on a touch" {
 
 // Wins the first level, by sliding the brush and then the new hand.
 fn Attempt.win(edit self, hand_moves: [Direction]) {
-  @push(:right)
-  @finish_slide()
+  play(edit self, :right)
   @select_hand()
-  for direction in hand_moves {
-    @push(direction)
-    @finish_slide()
-  }
+  for direction in hand_moves { play(edit self, direction) }
 }
 
 test "a win of my own beats a shorter one that was helped, whichever comes first" {
@@ -96,8 +94,7 @@ test "a win of my own beats a shorter one that was helped, whichever comes first
 
 test "help outlasts an undone move, but not a restart, even with no moves" {
   var attempt = first_level()
-  attempt.push(:right)
-  attempt.finish_slide()
+  play(edit attempt, :right)
   attempt.note_help()
   attempt.undo()
   expect attempt.is_helped
@@ -113,12 +110,11 @@ test "undo takes back every move and every restart, in order" (level: u8, action
   for action in actions {
     before = attempt
     match action {
-      :push(direction) => attempt.push(direction)
+      :push(direction) => play(edit attempt, direction)
       :select_next => attempt.select_next()
       :restart => attempt.restart()
     }
 
-    attempt.finish_slide()
     if attempt.turns.size != before.turns.size { before_steps.push(before) }
   }
 
@@ -135,8 +131,7 @@ test "undo takes back every move and every restart, in order" (level: u8, action
 
 test "undoing a restart brings back a try that's helped just if it was" {
   var attempt = first_level()
-  attempt.push(:right)
-  attempt.finish_slide()
+  play(edit attempt, :right)
   if each(false, true) { attempt.note_help() }
   before = attempt
   attempt.restart()

@@ -1,13 +1,8 @@
 import random
 import ./atlas { Atlas, small_room }
+import ./attempt { play }
 import ./model { Model }
 import ./plan
-import ./room { Direction }
-
-fn play(edit attempt: Attempt, direction: Direction) {
-  attempt.push(direction)
-  attempt.finish_slide()
-}
 
 fn make(edit attempt: Attempt, move: Move) {
   while attempt.selected != move.piece { attempt.select_next() }
