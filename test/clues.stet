@@ -61,6 +61,20 @@ fn settle_large_searches() {
   far.quit()
 }
 
+// These clues give up before they've found the fewest undos. 4 would do in the first game, and 1 in
+// the second.
+fn guess_at_the_undos() {
+  for (keys, verdict) in [
+    ("bdwidwadhdiahdwbasdhsiwhwa", "there's no way to the bell from here"),
+    ("bdwidwadhdiahdwbahdbdaidshw", "I can't tell if there's a way from here"),
+  ] {
+    var game = Game.start(12, patience)
+    game.expect_after(keys + "c", "Clue: {verdict}. Undo ")
+    game.wait_at_most(5s, "Clue: {verdict}. Undo at most 6 moves.")
+    game.quit()
+  }
+}
+
 fn thinking_in_the_maze() -> Game {
   var game = Game.start(12, patience)
   game.expect_after(into_the_maze, "Moves 13 ")
@@ -112,6 +126,7 @@ fn main() {
   count_only_moves_that_are_drawn()
   follow_a_long_way()
   settle_large_searches()
+  guess_at_the_undos()
   give_up_and_abandon()
   quit_while_thinking("qy", 0)
   quit_while_thinking("\x03", 130)
