@@ -147,6 +147,13 @@ test "the helped line goes when I undo my way out of a helped try" {
   expect not player.says_helped_after("h s") and marks(player.look()) == "*···········"
 }
 
+test "R at Moves 0 takes the helped line away, and U doesn't bring it back" {
+  var player = Player.new(1)
+  expect player.says_helped_after("c c")
+  expect not player.says_helped_after("r") and not player.says_helped_after("u")
+  expect marks(player.press("d h s")) == "*···········"
+}
+
 test "the helped line comes in the same frame as the clue's move" {
   var player = Player.new(1)
   expect line_under_status(player.type_ahead("cc")) == ""

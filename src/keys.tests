@@ -5,8 +5,8 @@ import ./levels
 import ./model { Model }
 import ./plain_game { PlainGame }
 import ./player {
-  Player, is_right_status, marks, screen_after, shows_board, shows_every_touch, status_line,
-  winning_keys,
+  Player, is_right_status, marks, says_helped, screen_after, shows_board, shows_every_touch,
+  status_line, winning_keys,
 }
 import ./thinker { Thoughts }
 import ./view { shows_rules }
@@ -78,6 +78,41 @@ test "a key with a modifier closes the rules, and makes no move" {
   key = each("\x1b[1;2C", "\x18", "\x1b[Z")
   expect screen_after(1, "?{key}") == screen_after(1, "")
   expect screen_after(1, key) == screen_after(1, "")
+}
+
+test "a key with no name, or a paste, neither clears a clue nor closes the rules" {
+  keypad_middle = "\x1b[E"
+  var player = Player.new(1)
+  nudged = player.press("d c")
+  expect status_line(nudged).ends_with("C again for a move.") and nudged.contains("Moves 1 ")
+  expect player.press(keypad_middle) == nudged and player.press("\x1b[200~u\x1b[201~") == nudged
+  expect player.status_after("c") == "Clue: slide your hand down."
+
+  rules_page = player.press("?")
+  expect shows_rules(rules_page) and rules_page.contains(says_helped)
+  expect player.press(keypad_middle) == rules_page
+  expect shows_board(player.press("x"), player.app.attempt())
+}
+
+test "the rules stay open through a small window, unless a key is pressed there" {
+  var player = Player.new(1)
+  _ = player.press("?")
+  _ = player.resize(60, 20)
+  expect shows_rules(player.resize(80, 24))
+
+  _ = player.resize(60, 20)
+  _ = player.press("x")
+  expect player.resize(80, 24) == screen_after(1, "")
+}
+
+test "Enter only closes the rules over a win, and a second Enter goes on" {
+  var player = Player.new(1)
+  won = player.press("dhs")
+  rules_page = player.press("?")
+  expect shows_rules(rules_page)
+  expect status_line(rules_page) == "Ding! 2 moves, which is par. Press Enter to go on."
+  expect player.press("\r") == won
+  expect player.press("\r").contains("2. Mirror image")
 }
 
 // Each run starts along a solution. Keys come before, during and after slides.

@@ -27,6 +27,28 @@ test "a slip onto Q after a win doesn't end the game" {
   expect screen.contains("*···········   Moves 0 ")
 }
 
+fn resize_after(time: Duration, columns: Int, rows: Int) {
+  Terminal.after(time, columns, rows)
+  Signals.after(time, :winch)
+}
+
+test "Y quits with success after the window has shrunk and grown back" {
+  run_as_written()
+  Stdin.after(1s, "\x1b[Cq")
+  resize_after(2s, 60, 20)
+  resize_after(3s, 80, 24)
+  Stdin.after(4s, "y")
+  expect main() == 0
+}
+
+test "Q quits at once with success in a small window that's hiding the rules" {
+  run_as_written()
+  Stdin.after(1s, "?")
+  resize_after(2s, 60, 20)
+  Stdin.after(3s, "q")
+  expect main() == 0
+}
+
 test "Ctrl-C isn't a success" {
   run_as_written()
   Stdin.after(1s, each("", "d", "dq") + "\x03")
@@ -70,7 +92,7 @@ fn terminal_after(keys: [Str], gap: Duration = 1s) -> Text {
 
 fn last_screen() -> Text {
   leave_full_screen = "\x1b[?1049l"
-  var screen = tui.Pane.new(80, 24, 0)
+  var screen = tui.Pane.new(Terminal.columns, Terminal.rows, 0)
   _ = screen.push(Stdout.out.cut_bytes(leave_full_screen).0)
   screen.frame(0).text()
 }
@@ -147,6 +169,16 @@ test "a capital works after a key that arrived in pieces, and after Esc alone" {
   expected = terminal_after(["d"])
   expect terminal_after(["\x1b", "O", "Q", "D"], 300ms) == expected
   expect terminal_after(["\x1b", "D"], 300ms) == expected
+}
+
+test "a paste after Esc and [ makes a capital a letter again, and a resize doesn't" {
+  // The keys come 300 ms apart from 1 s on, so this takes the place of the empty one.
+  resize_after(1300ms, 100, 30)
+  keys = ["\x1b[", "", "D", "\x1b[", "\x1b[200~x\x1b[201~", "D"]
+  (count, moves) = each((3, 0), (6, 1))
+  screen = terminal_after(keys[..count], 300ms)
+  expect screen.lines()[3].contains("Moves {moves} ")  // The larger window centers the game.
+  expect screen.contains("Leo tingles") == (moves == 1)
 }
 
 // A whole arrow, a key that the library can't name, and a paste.

@@ -13,6 +13,13 @@ test "a win in more than par gets a lesser mark" {
   expect screen.contains("+···········   Moves 3  Par 2") and screen.contains("Ding! 3 moves. ")
 }
 
+test "a win in a thousand moves has a comma on the status line, and none on the top line" {
+  set_time_limit(120s)
+  screen = screen_after(1, "d{"ad".repeat(499)}hs")
+  expect screen.contains("+···········   Moves 1000 ")
+  expect status_line(screen) == "Ding! 1,000 moves. Press Enter to go on."
+}
+
 test "a mark shows the best win, and the status line the one on the board" {
   var player = Player.new(1)
   expect player.press("dhadsa").contains("+···········   Moves 5 ")
@@ -52,6 +59,11 @@ test "Enter skips a level that has a mark, and does nothing on one whose bell is
   restarted = player.press("p")
   expect restarted.contains("2. Mirror image") and restarted.contains("**··········   Moves 0 ")
   expect player.press("\r") == restarted
+}
+
+test "Enter goes round from the last level to the first" {
+  screen = screen_after(12, "bdwidwadhdiahdwbaha\r")
+  expect screen.contains("1. In step") and marks(screen) == "···········*"
 }
 
 test "the whole game can be played through" {

@@ -36,6 +36,11 @@ pub fn Player.wait(edit self, time: Duration) -> Text {
   @look()
 }
 
+pub fn Player.resize(edit self, columns: Int, rows: Int) -> Text {
+  @session.resize((columns, rows))
+  @look()
+}
+
 // Returns the screen once the keys have been typed, and any slide has ended. No clue is ready yet.
 pub fn Player.type_ahead(edit self, typed: Str) -> Text {
   @session.send_keys(typed)

@@ -1,7 +1,7 @@
 // When Q ends the game, and when it asks first. main.tests has the exit statuses.
 import random
 import ./plain_game { PlainGame }
-import ./player { Player, screen_after, shows_every_touch }
+import ./player { Player, screen_after, shows_every_touch, status_line }
 import ./thinker { Thinker, Thoughts }
 
 with Thinker = Thoughts.new()
@@ -45,6 +45,15 @@ test "a paste doesn't answer Q's question" {
   var player = Player.new(1)
   expect player.status_after("dq\x1b[200~y\x1b[201~") == asks_to_quit
   expect not player.session.has_quit()
+}
+
+test "Q's question stays through a small window, and Y then answers it" {
+  var player = Player.new(1)
+  expect player.status_after("d q") == asks_to_quit
+  _ = player.resize(60, 20)
+  expect status_line(player.resize(80, 24)) == asks_to_quit and not player.session.has_quit()
+  _ = player.press("y")
+  expect player.session.has_quit()
 }
 
 test "Q only closes the rules" {
