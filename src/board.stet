@@ -108,14 +108,18 @@ pub fn Board.slide(edit self, move: Move) {
 // Moves a piece by one cell if it can, and returns whether its slide goes on. Ownership can move
 // at any step, and not just at the end of a slide.
 pub fn Board.step(edit self, move: Move) -> Bool {
+  // These first five claims are the rules. Between them they settle all that a step does.
+
   // Just the chosen piece moves, by one cell, the way it was pushed. It does so whenever the way is
-  // clear, and never otherwise.
+  // clear, and never otherwise. Nothing is felt unless something moves, and nothing moves once the
+  // bell has rung.
   claim if can_step(old self, move) {
     has_stepped(old self, move, self)
   } else {
     is_still(old self, self)
   }
 
+  // The room never changes.
   claim @room == old @room
 
   // The hands feel just the tools that have come to their fingertips, and nothing else changes
@@ -124,50 +128,33 @@ pub fn Board.step(edit self, move: Move) -> Bool {
     has_felt(old @body, new_touches(old self, @hands, @tools, @hands.size), @body)
   }
 
-  // A step never leaves a single match waiting.
-  claim if can_step(old self, move) {
-    every hand in 0..@hands.size { not is_only_match(@body.memories, @body.living, hand) }
-  }
-
-  // The slide goes on until the piece is stopped, or is a hand that has gone limp.
+  // The slide goes on until the piece is stopped. A hand that goes limp stops where it is.
   claim result
     == (can_step(old self, move) and (move.piece is :tool(_) or @body.living == (old @body).living))
 
-  // So every slide comes to an end.
+  // Only the living hand rings the bell, by sliding into it, and that always rings it.
+  claim @has_rung == (old @has_rung or strikes_bell(old self, move))
+
+  // The rest follow from the rules. The first is what callers need to prove that they end, and the
+  // others are harms, which would catch a slip in `has_stepped`, `can_step` or `has_felt`.
+
+  // Every slide comes to an end.
   claim if result {
     distance_to_edge(self, move) < distance_to_edge(old self, move)
   }
 
-  // A living hand that's pushed into the bell always rings it.
-  claim @has_rung == (old @has_rung or strikes_bell(old self, move))
-
   // A limp hand never moves.
-  claim @hands.size == (old @hands).size
-  claim every at, hand in @hands {
+  claim @hands.size == (old @hands).size and every at, hand in @hands {
     if at != (old @body).living or move.piece is not :hand { hand == (old @hands)[at] }
   }
-
-  // Only the living hand rings the bell, by sliding into it, and then nothing more happens.
-  claim if @has_rung and not old @has_rung {
-    move.piece is :hand and any cell: Cell {
-      @room.tile(cell) is :bell
-        and is_under(
-          Hand { ..@living_hand(), corner: @living_hand().corner.next(move.direction) },
-          cell,
-        )
-    }
-  }
-
-  claim if old @has_rung { self == old self }
 
   // Nothing enters a gateway unless a hand was on a plate, or a piece was in a gateway already.
   claim if is_in_gateway(self) { is_in_gateway(old self) or is_plate_pressed(old self) }
 
-  // A hand that goes limp stops where it is.
-  claim if result and move.piece is :hand { @body.living == (old @body).living }
-
-  // Nothing is felt unless something moves.
-  claim if @hands == old @hands and @tools == old @tools { @body == old @body }
+  // A step never leaves a single match waiting.
+  claim if can_step(old self, move) {
+    every hand in 0..@hands.size { not is_only_match(@body.memories, @body.living, hand) }
+  }
 
   if @has_rung { return false }
   spec before = self
