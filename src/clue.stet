@@ -1,5 +1,5 @@
 // Helps a player who is stuck, by thinking from the position on the board.
-import ./attempt { Attempt }
+import ./progress { Progress }
 import ./board { Board, Move }
 import ./levels { Level }
 import ./position { Position, pack, stands_for, unpack }
@@ -20,12 +20,12 @@ pub data Way { moves: Size, next_hand: Size?, first_move: Move }
 // last restart.
 pub type Question { level: Level, earlier: List<Position>, board: Board }
 
-pub fn Question.new(take level: Level, attempt: Attempt) -> Question {
-  require attempt.sliding is none, not attempt.board.has_rung
-  claim result.board == attempt.board and result.earlier.size == attempt.turns.size
-  claim every at, turn in attempt.turns { stands_for(result.earlier[at], turn.before) }
+pub fn Question.new(take level: Level, progress: Progress) -> Question {
+  require progress.sliding is none, not progress.board.has_rung
+  claim result.board == progress.board and result.earlier.size == progress.turns.size
+  claim every at, turn in progress.turns { stands_for(result.earlier[at], turn.before) }
 
-  Question { level, earlier: attempt.turns.map(turn => pack(turn.before)), board: attempt.board }
+  Question { level, earlier: progress.turns.map(turn => pack(turn.before)), board: progress.board }
 }
 
 // Undoing this many moves leaves no way to the bell.
@@ -100,6 +100,6 @@ fn Question.undos_to_solution(self) -> Size {
 
   if path.has(pack(@board)) { return 0 }
   at = @earlier.find_last_where(position => path.has(position))
-    else panic("every attempt begins at its level's start")
+    else panic("every try begins at its level's start")
   @earlier.size - at
 }

@@ -1,20 +1,20 @@
 import random
 import ./atlas { Atlas, small_room }
-import ./attempt { play }
+import ./progress { play }
 import ./model { Model }
 import ./plan
 
-fn make(edit attempt: Attempt, move: Move) {
-  while attempt.selected != move.piece { attempt.select_next() }
-  play(edit attempt, move.direction)
+fn make(edit progress: Progress, move: Move) {
+  while progress.selected != move.piece { progress.select_next() }
+  play(edit progress, move.direction)
 }
 
-fn ask(level: Level, attempt: Attempt, limit: Size = max_positions) -> Clue {
-  Question.new(level, attempt).answer(limit)
+fn ask(level: Level, progress: Progress, limit: Size = max_positions) -> Clue {
+  Question.new(level, progress).answer(limit)
 }
 
 // A game in a small room. `trail` has the atlas's number for each board so far.
-type Game { level: Level, atlas: Atlas, attempt: Attempt, trail: List<Size> }
+type Game { level: Level, atlas: Atlas, progress: Progress, trail: List<Size> }
 
 fn written(move: Move) -> Text {
   who = if move.piece is :tool(at) { "{at}" } else { "H" }
@@ -28,18 +28,18 @@ fn random_game(edit rng: random.Rng) -> Game {
   known = atlas.way_from(0) else panic("a small room can be won")
   solution = known.map(move => written(move)).join(" ")
   level = Level { title: "", lesson: "", plan: room.plan, memories: room.memories, solution }
-  var attempt = Attempt.new(level.start()), trail: List<Size> = [0]
+  var progress = Progress.new(level.start()), trail: List<Size> = [0]
   right_moves = rng.below(known.size)
   for turn in 0..right_moves + rng.below(40) {
     at = trail[trail.size - 1]
     exits = atlas.exits[at].filter(((move, _)) => turn >= right_moves or move == known[turn])
     (move, to) = exits[rng.below(exits.size)]
     if to == at or atlas.boards[to].has_rung { continue }
-    make(edit attempt, move)
+    make(edit progress, move)
     trail.push(to)
   }
 
-  Game { level, atlas, attempt, trail }
+  Game { level, atlas, progress, trail }
 }
 
 fn Game.fewest_undos(self) -> Int {
@@ -59,7 +59,7 @@ fn Game.undos_to_known_solution(self) -> Int {
 
 fn Game.right_clue(self) -> Clue {
   moves = @atlas.way_from(@trail[@trail.size - 1]) else return :no_way(:fewest(@fewest_undos()))
-  var model = Model.of(@attempt.board), owners = List<Int>()
+  var model = Model.of(@progress.board), owners = List<Int>()
   for move in moves {
     owners.append(model.owner_at_each_cell(move))
     model.slide(move)
@@ -81,27 +81,27 @@ test "a clue is exact if it may try every position that it needs" (seed: u64) {
   set_time_limit(120s)
   var rng = random.new(seed)
   game = random_game(edit rng)
-  expect ask(game.level, game.attempt, game.positions_needed()) == game.right_clue()
+  expect ask(game.level, game.progress, game.positions_needed()) == game.right_clue()
 }
 
 // Expects each move to bring the count down by one.
-fn follow_clues(level: Level, edit attempt: Attempt, limit: Size) {
-  :way(first) = ask(level, attempt, limit) else panic("the clue finds no way")
+fn follow_clues(level: Level, edit progress: Progress, limit: Size) {
+  :way(first) = ask(level, progress, limit) else panic("the clue finds no way")
   for left in reverse 1..=first.moves {
-    :way(way) = ask(level, attempt, limit) else panic("the clue has lost the way")
+    :way(way) = ask(level, progress, limit) else panic("the clue has lost the way")
     expect way.moves == left
-    make(edit attempt, way.first_move)
+    make(edit progress, way.first_move)
   }
 
-  expect attempt.board.has_rung
+  expect progress.board.has_rung
 }
 
 // The lowest limit at which a clue finds a way from everywhere on the level's solution.
 fn lowest_limit(level: Level) -> Size {
-  var attempt = Attempt.new(level.start()), limit = 1
+  var progress = Progress.new(level.start()), limit = 1
   for move in level.winning_moves() {
-    while ask(level, attempt, limit) is not :way(_) { limit += 1 }
-    make(edit attempt, move)
+    while ask(level, progress, limit) is not :way(_) { limit += 1 }
+    make(edit progress, move)
   }
 
   limit
@@ -113,7 +113,7 @@ test "under any limit, a clue is true, and following the clues wins" (seed: u64)
   game = random_game(edit rng)
   lowest = lowest_limit(game.level)
   for limit in [lowest, lowest + rng.below(10), lowest + rng.below(game.atlas.boards.size)] {
-    clue = ask(game.level, game.attempt, limit)
+    clue = ask(game.level, game.progress, limit)
     is_settled = game.atlas.count_reached(game.trail.last_items(1)) <= limit
     match clue {
       :way(_) | :no_way(:fewest(_)) => expect clue == game.right_clue()
@@ -124,13 +124,13 @@ test "under any limit, a clue is true, and following the clues wins" (seed: u64)
       :cant_tell(_) => expect not is_settled
     }
 
-    var attempt = copy game.attempt
+    var progress = copy game.progress
     if clue is :no_way(:fewest(undos) | :at_most(undos)) | :cant_tell(undos) {
       expect max(game.fewest_undos(), 1) <= undos <= game.undos_to_known_solution()
-      for _ in 0..undos { attempt.undo() }
+      for _ in 0..undos { progress.undo() }
     }
 
-    follow_clues(game.level, edit attempt, limit)
+    follow_clues(game.level, edit progress, limit)
   }
 }
 
@@ -140,7 +140,7 @@ test "random games in small rooms get every kind of clue" {
   for _ in 0..100 {
     game = random_game(edit rng)
     for limit in [lowest_limit(game.level), max_positions] {
-      seen.add(match ask(game.level, game.attempt, limit) {
+      seen.add(match ask(game.level, game.progress, limit) {
         :way(way) => if way.next_hand is none { "same hand" } else { "next hand" }
         :no_way(:at_most(undos)) if undos > game.fewest_undos() => "too far back"
         :no_way(:fewest(undos)) if 1 < undos < game.undos_to_known_solution() =>
@@ -165,10 +165,10 @@ test "random games in small rooms get every kind of clue" {
 test "a clue finds the way from every position on every level's solution" {
   set_time_limit(120s)
   level = levels.all[each(0..levels.all.size)]
-  var attempt = Attempt.new(level.start())
+  var progress = Progress.new(level.start())
   for made, move in level.winning_moves() {
-    expect ask(level, attempt) is :way(way) and way.moves == level.par() - made
-    make(edit attempt, move)
+    expect ask(level, progress) is :way(way) and way.moves == level.par() - made
+    make(edit progress, move)
   }
 }
 

@@ -17,7 +17,7 @@ const helped_win = "Ding! 2 moves, with a clue. Press Enter to go on."
 
 test "a win in a helped try earns a c, however few its moves" {
   var player = Player.new(1)
-  player.app.attempt().note_help()
+  player.app.progress().note_help()
   (typed, moves) = each(("dhs", 2), ("dhws", 3))
   screen = player.press(typed)
   expect status_line(screen) == "Ding! {moves} moves, with a clue. Press Enter to go on."
@@ -165,7 +165,7 @@ test "the helped line comes in the same frame as the clue's move" {
 test "the helped line shifts nothing, and a small window leaves it out" {
   var player = Player.new(each(1..=levels.all.size))
   before = player.press(each("", "?", "dswaq")).lines().map(line => copy line)
-  player.app.attempt().note_help()
+  player.app.progress().note_help()
   screen = player.look()
   expect line_under_status(screen) == says_helped and before[status_row + 1].is_blank()
   expect every at, line in screen.lines() { at == status_row + 1 or line == before[at] }
@@ -230,7 +230,7 @@ fn check_play_with_clues(seed: u64) -> Text {
     game.see(screen)
     level = game.levels[game.at]
     is_in_par = level.moves().size == levels.all[game.at].par()
-    expect player.look() == screen and player.app.attempt().is_helped == level.is_helped()
+    expect player.look() == screen and player.app.progress().is_helped == level.is_helped()
     expect marks(screen) == game.marks()
     expect status_line(screen).contains("with a clue") == (level.now.has_rung and level.is_helped())
     expect screen.contains("which is par")

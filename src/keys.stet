@@ -96,12 +96,12 @@ fn is_allowed(command: Command, notice: Notice?, can_play: Bool) -> Bool {
 
 fn obey(edit app: App, command: Command) {
   // Asking for a clue changes nothing in the game, once any slide has finished.
-  claim if command is :ask_for_clue and (old app).attempt().sliding is none {
+  claim if command is :ask_for_clue and (old app).progress().sliding is none {
     is_same_game(old app, app)
   }
 
   // A quick player never waits for a slide, and gets the same result as one who watches it.
-  app.attempt().finish_slide()
+  app.progress().finish_slide()
   if command is :ask_for_clue and app.notice is some(:clue(_)) {
     app.notice = :clue(:move)
     return
@@ -110,12 +110,12 @@ fn obey(edit app: App, command: Command) {
   app.notice = none
   Thinker.forget()
   match command {
-    :slide(direction) => app.attempt().push(direction)
-    :next_piece => app.attempt().select_next()
-    :hold_hand => app.attempt().select_hand()
-    :hold_tool(kind) => app.attempt().select_kind(kind)
-    :undo => app.attempt().undo()
-    :restart => app.attempt().restart()
+    :slide(direction) => app.progress().push(direction)
+    :next_piece => app.progress().select_next()
+    :hold_hand => app.progress().select_hand()
+    :hold_tool(kind) => app.progress().select_kind(kind)
+    :undo => app.progress().undo()
+    :restart => app.progress().restart()
     :change_level(count) => app.move_by_levels(count)
     :carry_on => app.carry_on()
     :ask_for_clue => begin_clue(edit app)
@@ -127,7 +127,7 @@ fn obey(edit app: App, command: Command) {
 }
 
 fn begin_clue(edit app: App) {
-  if app.attempt().board.has_rung { return }
+  if app.progress().board.has_rung { return }
   app.notice = :clue(:nudge)
-  Thinker.ask(Frozen.of(Question.new(app.level(), app.attempt())))
+  Thinker.ask(Frozen.of(Question.new(app.level(), app.progress())))
 }

@@ -91,7 +91,7 @@ test "a key with no name, or a paste, neither clears a clue nor closes the rules
   rules_page = player.press("?")
   expect shows_rules(rules_page) and rules_page.contains(says_helped)
   expect player.press(keypad_middle) == rules_page
-  expect shows_board(player.press("x"), player.app.attempt())
+  expect shows_board(player.press("x"), player.app.progress())
 }
 
 test "the rules stay open through a small window, unless a key is pressed there" {
@@ -134,19 +134,19 @@ test "any keys, at any speed, do just what they do in a plain game" (seed: u64) 
     game.press(key, has_room)
     screen = player.wait(25ms * rng.below(3))
 
-    var settled = copy player.app.attempt()
+    var settled = copy player.app.progress()
     settled.finish_slide()
     level = game.levels[game.at]
     expect player.app.level_index == game.at and settled.selected == level.held
     expect Model.of(settled.board) == level.now
     expect settled.turns.map(turn => (Model.of(turn.before), turn.move.piece))
       == level.moves().map(step => (step.before, step.held))
-    expect shows_every_touch(screen, player.app.attempt().board)
+    expect shows_every_touch(screen, player.app.progress().board)
     if not has_room { continue }
     expect screen.contains("Moves {level.moves().size} ")
     expect screen.contains("Press a key to go back") == game.shows_rules
-    expect game.shows_rules or shows_board(screen, player.app.attempt())
-    if player.app.attempt().sliding is not none { continue }
+    expect game.shows_rules or shows_board(screen, player.app.progress())
+    if player.app.progress().sliding is not none { continue }
     expect marks(screen) == game.marks()
     if player.app.notice is not some(:clue(_)) {
       expect is_right_status(status_line(screen), level.now, level.last_owners())

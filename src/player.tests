@@ -2,7 +2,7 @@
 // screen. A file that uses this needs `with Thinker = Thoughts.new()`.
 import extra/term_ui as ui
 import ./app { App }
-import ./attempt { Attempt }
+import ./progress { Progress }
 import ./board { Board, Piece }
 import ./body { Touch }
 import ./clue { Clue }
@@ -45,7 +45,7 @@ pub fn Player.resize(edit self, columns: Int, rows: Int) -> Text {
 pub fn Player.type_ahead(edit self, typed: Str) -> Text {
   @session.send_keys(typed)
   _ = @look()
-  while @app.attempt().sliding is not none { _ = @wait(100ms) }
+  while @app.progress().sliding is not none { _ = @wait(100ms) }
   @look()
 }
 
@@ -131,14 +131,14 @@ fn code_of(touch: Touch) -> Text {
   "{touch.kind.name.first_bytes(1).upper_ascii()}{touch.finger}"
 }
 
-pub fn shows_board(screen: Str, attempt: Attempt) -> Bool {
-  held: Piece? = if attempt.sliding is not none or attempt.board.has_rung {
+pub fn shows_board(screen: Str, progress: Progress) -> Bool {
+  held: Piece? = if progress.sliding is not none or progress.board.has_rung {
     none
   } else {
-    attempt.selected
+    progress.selected
   }
 
-  scene.picture(attempt.board, held).text().lines().all(line => screen.contains(line))
+  scene.picture(progress.board, held).text().lines().all(line => screen.contains(line))
 }
 
 // Whether this is the right status line, when no clue has been asked for. `owners` has who was mine

@@ -2,7 +2,7 @@
 import extra/term_ui as ui
 import extra/tui { Run, Style }
 import ./app { App, Detail, Standing }
-import ./attempt { Attempt }
+import ./progress { Progress }
 import ./board { Board, Piece }
 import ./body { Body, touches_to_match }
 import ./clue { Clue, Undos, Way }
@@ -49,9 +49,9 @@ pub fn show(edit app: App) {
   note_move_seen(edit app)
 
   // The timer is named after its pace, so that a new pace takes effect at once.
-  pace = if app.attempt().has_just_felt { touch_time } else { step_time }
-  if app.attempt().sliding is not none and ui.every("slide {pace}", pace) {
-    app.attempt().advance()
+  pace = if app.progress().has_just_felt { touch_time } else { step_time }
+  if app.progress().sliding is not none and ui.every("slide {pace}", pace) {
+    app.progress().advance()
   }
 
   ui.with_size((columns, rows) => {
@@ -66,7 +66,7 @@ pub fn show(edit app: App) {
 // So a move was seen just if time has gone by since the last pass drew it. That needs no handler,
 // since noting it twice changes nothing.
 fn note_move_seen(edit app: App) {
-  if app.move_drawn_at is some(drawn_at) and drawn_at < ui.elapsed() { app.attempt().note_help() }
+  if app.move_drawn_at is some(drawn_at) and drawn_at < ui.elapsed() { app.progress().note_help() }
 }
 
 fn has_move_to_show(app: App) -> Bool {
@@ -86,7 +86,7 @@ fn centered(content: fn()) {
 
 // The touches come first, so that they're the last thing to be cut off.
 fn cramped_screen(app: App) {
-  touch_lines(app.attempt().board.body)
+  touch_lines(app.progress().board.body)
   ui.column(height: :fill, () => if app.notice is some(:quit_question) {
     ui.text(quit_question, style: warning)
   } else {
@@ -100,12 +100,15 @@ fn game_screen(app: App) {
     if app.notice is some(:rules) {
       ui.panel("Rules", width: :fixed(board_columns), padding: (1, 0), () => ui.text(rules))
     } else {
-      ui.canvas(width: :fixed(board_columns), (edit frame) => draw_board(edit frame, app.attempt()))
+      ui.canvas(
+        width: :fixed(board_columns),
+        (edit frame) => draw_board(edit frame, app.progress()),
+      )
     }
 
     ui.column(width: :fill, () => {
-      ui.panel("Last touches", height: :fit, () => touch_lines(app.attempt().board.body))
-      legend(app.attempt())
+      ui.panel("Last touches", height: :fit, () => touch_lines(app.progress().board.body))
+      legend(app.progress())
     })
   })
 
@@ -129,7 +132,7 @@ fn header(app: App) {
     ui.label("{app.level_index + 1}. {app.level().title}", style: bold)
     ui.spacer()
     ui.styled_text(List.filled_by(levels.all.size, index => level_mark(app, index)), wraps: false)
-    ui.label("   Moves {app.attempt().turns.size}  Par {app.level().par()}")
+    ui.label("   Moves {app.progress().turns.size}  Par {app.level().par()}")
   })
 }
 
@@ -145,9 +148,9 @@ fn level_mark(app: App, index: Size) -> Run {
   Run { text: standing_mark(app.standing(index)), style }
 }
 
-fn draw_board(edit frame: tui.Frame, attempt: Attempt) {
-  is_waiting = attempt.sliding is none and not attempt.board.has_rung
-  picture = scene.picture(attempt.board, if is_waiting { attempt.selected } else { none })
+fn draw_board(edit frame: tui.Frame, progress: Progress) {
+  is_waiting = progress.sliding is none and not progress.board.has_rung
+  picture = scene.picture(progress.board, if is_waiting { progress.selected } else { none })
   frame.put_frame(
     max(frame.columns - picture.columns, 0) / 2,
     max(frame.rows - picture.rows + 1, 0) / 2,
@@ -186,18 +189,18 @@ table tile_meaning(tile: Tile) -> Str? {
 }
 
 // Lists the pieces, with a mark by the one that's held, and then what else is in this room.
-fn legend(attempt: Attempt) {
-  legend_line(Run { text: "H ", style: bold }, "your hand", attempt.selected is :hand)
-  for at, tool in attempt.board.tools {
+fn legend(progress: Progress) {
+  legend_line(Run { text: "H ", style: bold }, "your hand", progress.selected is :hand)
+  for at, tool in progress.board.tools {
     glyph = Run { text: scene.tool_glyph(tool.kind), style: scene.tool_style(tool.kind) }
-    legend_line(glyph, piece_name(attempt.board, :tool(at)), attempt.selected == :tool(at))
+    legend_line(glyph, piece_name(progress.board, :tool(at)), progress.selected == :tool(at))
   }
 
   ui.label("")
   for tile in Tile.all {
     meaning = tile_meaning(tile) else continue
-    if attempt.board.room.rows.any(row => row.has(tile)) {
-      legend_line(scene.tile_look(tile, attempt.board.gates_are_open()), meaning, false)
+    if progress.board.room.rows.any(row => row.has(tile)) {
+      legend_line(scene.tile_look(tile, progress.board.gates_are_open()), meaning, false)
     }
   }
 }
@@ -210,7 +213,7 @@ fn legend_line(glyph: Run, meaning: Str, is_held: Bool) {
 fn status(app: App) -> Run {
   if app.notice is some(:quit_question) { return Run { text: quit_question, style: warning } }
 
-  board = app.attempt().board
+  board = app.progress().board
   if board.has_rung {
     return Run { text: victory_news(app), style: Style { ..bold, color: :yellow } }
   }
@@ -228,18 +231,18 @@ fn status(app: App) -> Run {
     return Run { text, style: warning }
   }
 
-  Run { text: handover_news(app.attempt()), style: Style { ..bold, color: :green } }
+  Run { text: handover_news(app.progress()), style: Style { ..bold, color: :green } }
 }
 
 // A move that's being drawn isn't noted until the next pass, but it already counts as help.
 fn help_news(app: App) -> Str {
-  is_helped = app.attempt().is_helped or has_move_to_show(app)
+  is_helped = app.progress().is_helped or has_move_to_show(app)
   if is_helped { "A clue helped this try. R begins a fresh one." } else { "" }
 }
 
 fn victory_news(app: App) -> Text {
-  moves = app.attempt().turns.size
-  remark = if app.attempt().is_helped {
+  moves = app.progress().turns.size
+  remark = if app.progress().is_helped {
     ", with a clue"
   } else if moves <= app.level().par() {
     ", which is par"
@@ -291,10 +294,10 @@ fn piece_name(board: Board, piece: Piece) -> Text {
   "{kind.name} {board.tools[..=at].count(tool => tool.kind == kind)}"
 }
 
-fn handover_news(attempt: Attempt) -> Text {
-  turn = attempt.turns.last() else return ""
+fn handover_news(progress: Progress) -> Text {
+  turn = progress.turns.last() else return ""
   was = hand_names[turn.before.body.living]
-  match attempt.heirs.map(hand => hand_names[hand]) {
+  match progress.heirs.map(hand => hand_names[hand]) {
     [] => ""
     [heir] => "{heir} tingles, and is yours. {was} goes limp."
     heirs => "You pass from {was} to {heirs.join(" to ")}."

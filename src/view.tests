@@ -58,7 +58,7 @@ test "all four hands' touches fit in a window of 20 by 5" {
   var player = Player.new(12)
   _ = player.press(winning_keys(levels.all[11]).first_bytes(each(0, 10, 20, 30)))
   player.session.resize((20, 5))
-  expect shows_every_touch(player.look(), player.app.attempt().board)
+  expect shows_every_touch(player.look(), player.app.progress().board)
 }
 
 test "every hand's touches are in view at every moment of every solution" {
@@ -68,10 +68,10 @@ test "every hand's touches are in view at every moment of every solution" {
     player.session.send_keys("{key}")
     loop {
       screen = player.wait(25ms)
-      expect shows_every_touch(screen, player.app.attempt().board)
+      expect shows_every_touch(screen, player.app.progress().board)
       expect screen.count("YOU") == 2  // once on the board, and once by the touches
-      expect shows_board(screen, player.app.attempt())
-      if player.app.attempt().sliding is none { break }
+      expect shows_board(screen, player.app.progress())
+      if player.app.progress().sliding is none { break }
     }
   }
 }
@@ -88,7 +88,7 @@ test "every hand's touches are in view after any keys, in any window" (
     player.session.resize(sizes[choice % sizes.size])
     player.session.send_keys("{choosable[choice % choosable.size]}")
     screen = player.wait(50ms)
-    expect shows_every_touch(screen, player.app.attempt().board)
+    expect shows_every_touch(screen, player.app.progress().board)
   }
 }
 
@@ -117,18 +117,18 @@ const sweeps: List<Direction> = [:right, :left, :right, :left, :right, :left]
 test "the status line names each owner so far, at every cell and after every undo" (seed: u64) {
   set_time_limit(120s)
   var rng = random.new(seed), player = Player.new(1)
-  player.app.attempt() = Attempt.new(lane_of_hands(edit rng))
+  player.app.progress() = Progress.new(lane_of_hands(edit rng))
   var lines = List<Text>()
   for direction in sweeps {
     lines.push(status_line(player.look()))
-    var model = Model.of(player.app.attempt().board)
+    var model = Model.of(player.app.progress().board)
     move = Move { piece: :tool(0), direction }
     owners = model.owner_at_each_cell(move)
-    player.app.attempt().push(direction)
+    player.app.progress().push(direction)
     for cell in 1..owners.size {
       _ = model.step(move)
       expect is_right_status(status(player.app).text, model, owners[..=cell])
-      player.app.attempt().advance()
+      player.app.progress().advance()
     }
 
     // The line fits on the screen, and pushing the brush at the wall leaves it there.

@@ -1,10 +1,10 @@
-// The play of one level: the piece that's picked up, the slide under way, the steps to undo, and
-// the best win so far. Each restart begins a fresh *try*.
+// The player's progress in one level: the piece that's picked up, the slide under way, the steps to
+// undo, and the best win so far. Each restart begins a fresh *try*.
 import ./board { Board, Move, Piece, distance_to_edge, has_come_to_rest }
 import ./body { Kind }
 import ./room { Direction }
 
-// A move, with the board and the attempt's `heirs` as they were before it.
+// A move, with the board and the `heirs` as they were before it.
 pub data Turn { before: Board, heirs_before: List<Size>, move: Move }
 
 // The try that a restart set aside, so that undo can bring it back.
@@ -21,7 +21,7 @@ pub data Win { is_helped: Bool, moves: Size }
 // The better win is the lesser: first by being the player's own, and then by its moves.
 Win is Ordered
 
-pub type Attempt {
+pub type Progress {
   pub readonly board: Board,
   // The moves since the last of `restarts`.
   pub readonly turns: List<Turn> = [],
@@ -44,7 +44,7 @@ pub type Attempt {
   // A slide's pace doesn't outlast it, so undo has none to restore.
   claim if @sliding is none { not @has_just_felt }
 
-  // Whatever is done, undoing every move leads back to where the attempt began.
+  // Whatever is done, undoing every move leads back to the level's start.
   claim every method { first_board(self) == first_board(old self) }
   claim every restart in @restarts {
     restart.turns.first() is some(turn) and turn.before == first_board(self)
@@ -90,33 +90,33 @@ pub type Attempt {
     if old @is_helped { own_moves(self) == own_moves(old self) }
   }
 
-spec fn has_won_as_well(is_helped: Bool, moves: Size, attempt: Attempt) -> Bool {
-  best = attempt.best_win else return false
+spec fn has_won_as_well(is_helped: Bool, moves: Size, progress: Progress) -> Bool {
+  best = progress.best_win else return false
   if best.is_helped == is_helped { best.moves <= moves } else { is_helped }
 }
 
 // The fewest moves that have rung the bell in a try that wasn't helped.
-spec fn own_moves(attempt: Attempt) -> Size? {
-  if attempt.best_win is some(best) and not best.is_helped { best.moves } else { none }
+spec fn own_moves(progress: Progress) -> Size? {
+  if progress.best_win is some(best) and not best.is_helped { best.moves } else { none }
 }
 
-spec fn first_board(attempt: Attempt) -> Board {
-  if attempt.turns.first() is some(turn) { turn.before } else { attempt.board }
+spec fn first_board(progress: Progress) -> Board {
+  if progress.turns.first() is some(turn) { turn.before } else { progress.board }
 }
 
-// Whether the attempt is at rest, and just as it was when this restart set it aside.
-spec fn is_as_at(restart: Restart, attempt: Attempt) -> Bool {
-  attempt.board == restart.board
-    and attempt.turns == restart.turns
-    and attempt.heirs == restart.heirs
-    and attempt.selected == restart.selected
-    and attempt.is_helped == restart.is_helped
-    and attempt.sliding is none
+// Whether the level is at rest, and just as it was when this restart set it aside.
+spec fn is_as_at(restart: Restart, progress: Progress) -> Bool {
+  progress.board == restart.board
+    and progress.turns == restart.turns
+    and progress.heirs == restart.heirs
+    and progress.selected == restart.selected
+    and progress.is_helped == restart.is_helped
+    and progress.sliding is none
 }
 
 // Picking a piece changes nothing but which piece is held.
-spec fn is_same_play(before: Attempt, after: Attempt) -> Bool {
-  after == Attempt { ..before, selected: after.selected }
+spec fn is_same_play(before: Progress, after: Progress) -> Bool {
+  after == Progress { ..before, selected: after.selected }
 }
 
 // The hand that a step of one cell has made mine, if there is one.
@@ -124,29 +124,29 @@ spec fn heirs_of_step(before: Board, after: Board) -> [Size] {
   if after.body.living == before.body.living { [] } else { [after.body.living] }
 }
 
-pub fn Attempt.new(take board: Board) -> Attempt {
+pub fn Progress.new(take board: Board) -> Progress {
   require not board.tools.is_empty()
   claim result.board == board and result.turns.is_empty() and result.best_win is none
   claim not result.is_helped
 
-  Attempt { board }
+  Progress { board }
 }
 
 // Records that a clue has shown a move in this try.
-pub fn Attempt.note_help(edit self) {
-  claim self == Attempt { ..old self, is_helped: true }
+pub fn Progress.note_help(edit self) {
+  claim self == Progress { ..old self, is_helped: true }
 
   @is_helped = true
 }
 
-pub fn Attempt.select_hand(edit self) {
+pub fn Progress.select_hand(edit self) {
   claim is_same_play(old self, self)
 
   @selected = :hand
 }
 
 // Goes through the tools in order, and then to the hand.
-pub fn Attempt.select_next(edit self) {
+pub fn Progress.select_next(edit self) {
   claim is_same_play(old self, self)
 
   at = @first_tool_after_selected()
@@ -154,7 +154,7 @@ pub fn Attempt.select_next(edit self) {
 }
 
 // Picks the next tool of this kind, if the level has one.
-pub fn Attempt.select_kind(edit self, kind: Kind) {
+pub fn Progress.select_kind(edit self, kind: Kind) {
   claim is_same_play(old self, self)
 
   for offset in 0..@board.tools.size {
@@ -166,12 +166,12 @@ pub fn Attempt.select_kind(edit self, kind: Kind) {
   }
 }
 
-fn Attempt.first_tool_after_selected(self) -> Size {
+fn Progress.first_tool_after_selected(self) -> Size {
   if @selected is :tool(at) { at + 1 } else { 0 }
 }
 
 // Starts the selected piece sliding. Pushing it against something isn't a move.
-pub fn Attempt.push(edit self, direction: Direction) {
+pub fn Progress.push(edit self, direction: Direction) {
   require @sliding is none
 
   // Whenever the board changes, the one before it is kept for undo.
@@ -201,7 +201,7 @@ pub fn Attempt.push(edit self, direction: Direction) {
 }
 
 // Plays one more cell of the slide, if there is one.
-pub fn Attempt.advance(edit self) {
+pub fn Progress.advance(edit self) {
   claim @turns == old @turns
 
   // What the player watches is the board's own step, and it goes on for as long as the board says.
@@ -226,7 +226,7 @@ pub fn Attempt.advance(edit self) {
   }
 }
 
-pub fn Attempt.finish_slide(edit self) {
+pub fn Progress.finish_slide(edit self) {
   claim @sliding is none and @turns == old @turns
   claim if old @sliding is none { self == old self }
   claim terminates
@@ -251,7 +251,7 @@ pub fn Attempt.finish_slide(edit self) {
 }
 
 // Begins a fresh try at the level's start, as a step that can be undone.
-pub fn Attempt.restart(edit self) {
+pub fn Progress.restart(edit self) {
   require @sliding is none
   claim @board == first_board(old self) and @turns.is_empty() and @selected == :tool(0)
   claim not @is_helped
@@ -277,13 +277,13 @@ pub fn Attempt.restart(edit self) {
     @board = @turns[0].before
   }
 
-  self = Attempt { board: @board, restarts: @restarts, best_win: @best_win }
+  self = Progress { board: @board, restarts: @restarts, best_win: @best_win }
 }
 
-pub fn Attempt.can_undo(self) -> Bool { not @turns.is_empty() or not @restarts.is_empty() }
+pub fn Progress.can_undo(self) -> Bool { not @turns.is_empty() or not @restarts.is_empty() }
 
 // Takes back the last move, or the last restart if there's been no move since.
-pub fn Attempt.undo(edit self) {
+pub fn Progress.undo(edit self) {
   // The board is back as it was before that step, touches and all, and just that step is gone.
   claim if (old @turns).last() is some(turn) {
     @board == turn.before
