@@ -1,5 +1,6 @@
 // The whole game's state. This module knows nothing about the screen.
-import ./progress { Progress }
+import ./progress { Progress, Try }
+import ./board { Board }
 import ./key_code { KeyCode }
 import ./levels { Level }
 
@@ -41,6 +42,10 @@ pub fn App.level(self) -> read Level { levels.all[@level_index] }
 
 pub fn App.progress(self) -> edit Progress { @by_level[@level_index] }
 
+pub fn App.current_try(self) -> read Try { @by_level[@level_index].current }
+
+pub fn App.board(self) -> read Board { @current_try().board }
+
 // The levels form a ring, so the first comes after the last.
 pub fn App.move_by_levels(edit self, count: Int) {
   @level_index = (@level_index + count).floor_mod(levels.all.size)
@@ -48,7 +53,7 @@ pub fn App.move_by_levels(edit self, count: Int) {
 
 // Goes on from a bell that has rung to the next level that's never been won, if there is one.
 pub fn App.carry_on(edit self) {
-  if not @progress().board.has_rung or @is_finished() { return }
+  if not @board().has_rung or @is_finished() { return }
   while @progress().best_win is not none { @move_by_levels(1) }
 }
 

@@ -86,7 +86,7 @@ test "while a clue is thought about, only the status line changes, even through 
   expect every at, line in thinking.lines() { at == status_row or line == before[at] }
 
   player.session.resize(each((100, 30), (20, 5)))
-  expect shows_every_touch(player.look(), player.app.progress().board)
+  expect shows_every_touch(player.look(), player.app.board())
   player.session.resize((80, 24))
   expect player.look() == thinking
   expect player.status_after("").ends_with("C again for a move.")

@@ -21,11 +21,16 @@ pub data Way { moves: Size, next_hand: Size?, first_move: Move }
 pub type Question { level: Level, earlier: List<Position>, board: Board }
 
 pub fn Question.new(take level: Level, progress: Progress) -> Question {
-  require progress.sliding is none, not progress.board.has_rung
-  claim result.board == progress.board and result.earlier.size == progress.turns.size
-  claim every at, turn in progress.turns { stands_for(result.earlier[at], turn.before) }
+  require progress.sliding is none, not progress.current.board.has_rung
+  claim result.board == progress.current.board
+    and result.earlier.size == progress.current.turns.size
+  claim every at, turn in progress.current.turns { stands_for(result.earlier[at], turn.before) }
 
-  Question { level, earlier: progress.turns.map(turn => pack(turn.before)), board: progress.board }
+  Question {
+    level,
+    earlier: progress.current.turns.map(turn => pack(turn.before)),
+    board: progress.current.board,
+  }
 }
 
 // Undoing this many moves leaves no way to the bell.

@@ -5,7 +5,7 @@ import ./model { Model }
 import ./plan
 
 fn make(edit progress: Progress, move: Move) {
-  while progress.selected != move.piece { progress.select_next() }
+  while progress.current.selected != move.piece { progress.select_next() }
   play(edit progress, move.direction)
 }
 
@@ -59,7 +59,7 @@ fn Game.undos_to_known_solution(self) -> Int {
 
 fn Game.right_clue(self) -> Clue {
   moves = @atlas.way_from(@trail[@trail.size - 1]) else return :no_way(:fewest(@fewest_undos()))
-  var model = Model.of(@progress.board), owners = List<Int>()
+  var model = Model.of(@progress.current.board), owners = List<Int>()
   for move in moves {
     owners.append(model.owner_at_each_cell(move))
     model.slide(move)
@@ -93,7 +93,7 @@ fn follow_clues(level: Level, edit progress: Progress, limit: Size) {
     make(edit progress, way.first_move)
   }
 
-  expect progress.board.has_rung
+  expect progress.current.board.has_rung
 }
 
 // The lowest limit at which a clue finds a way from everywhere on the level's solution.

@@ -230,7 +230,7 @@ fn check_play_with_clues(seed: u64) -> Text {
     game.see(screen)
     level = game.levels[game.at]
     is_in_par = level.moves().size == levels.all[game.at].par()
-    expect player.look() == screen and player.app.progress().is_helped == level.is_helped()
+    expect player.look() == screen and player.app.current_try().is_helped == level.is_helped()
     expect marks(screen) == game.marks()
     expect status_line(screen).contains("with a clue") == (level.now.has_rung and level.is_helped())
     expect screen.contains("which is par")

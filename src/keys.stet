@@ -127,7 +127,7 @@ fn obey(edit app: App, command: Command) {
 }
 
 fn begin_clue(edit app: App) {
-  if app.progress().board.has_rung { return }
+  if app.board().has_rung { return }
   app.notice = :clue(:nudge)
   Thinker.ask(Frozen.of(Question.new(app.level(), app.progress())))
 }

@@ -137,11 +137,11 @@ test "any keys, at any speed, do just what they do in a plain game" (seed: u64) 
     var settled = copy player.app.progress()
     settled.finish_slide()
     level = game.levels[game.at]
-    expect player.app.level_index == game.at and settled.selected == level.held
-    expect Model.of(settled.board) == level.now
-    expect settled.turns.map(turn => (Model.of(turn.before), turn.move.piece))
+    expect player.app.level_index == game.at and settled.current.selected == level.held
+    expect Model.of(settled.current.board) == level.now
+    expect settled.current.turns.map(turn => (Model.of(turn.before), turn.move.piece))
       == level.moves().map(step => (step.before, step.held))
-    expect shows_every_touch(screen, player.app.progress().board)
+    expect shows_every_touch(screen, player.app.board())
     if not has_room { continue }
     expect screen.contains("Moves {level.moves().size} ")
     expect screen.contains("Press a key to go back") == game.shows_rules

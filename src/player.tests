@@ -132,13 +132,13 @@ fn code_of(touch: Touch) -> Text {
 }
 
 pub fn shows_board(screen: Str, progress: Progress) -> Bool {
-  held: Piece? = if progress.sliding is not none or progress.board.has_rung {
+  held: Piece? = if progress.sliding is not none or progress.current.board.has_rung {
     none
   } else {
-    progress.selected
+    progress.current.selected
   }
 
-  scene.picture(progress.board, held).text().lines().all(line => screen.contains(line))
+  scene.picture(progress.current.board, held).text().lines().all(line => screen.contains(line))
 }
 
 // Whether this is the right status line, when no clue has been asked for. `owners` has who was mine

@@ -12,12 +12,12 @@ pub fn play(edit progress: Progress, direction: Direction) {
 test "a slide is played a cell at a time, and counts as one move" {
   var progress = first_level()
   progress.push(:right)
-  expect progress.board.tools[0].cell.x == 2 and not progress.has_just_felt
+  expect progress.current.board.tools[0].cell.x == 2 and not progress.has_just_felt
   progress.advance()
   progress.advance()
-  expect progress.board.tools[0].cell.x == 4 and progress.has_just_felt
+  expect progress.current.board.tools[0].cell.x == 4 and progress.has_just_felt
   progress.finish_slide()
-  expect progress.board.tools[0].cell.x == 21 and progress.turns.size == 1
+  expect progress.current.board.tools[0].cell.x == 21 and progress.current.turns.size == 1
 }
 
 test "pushing against a wall isn't a move" {
@@ -30,12 +30,12 @@ test "pieces are picked in turn, or by kind" {
   var progress = Progress.new(plan.read("12345BFB\naaaaa...\naaaaa...", [""]))
   for expected in [Piece.tool(1), :tool(2), :hand, :tool(0)] {
     progress.select_next()
-    expect progress.selected == expected
+    expect progress.current.selected == expected
   }
 
   for (kind, at) in [(Kind.brush, 2), (:brush, 0), (:feather, 1), (:feather, 1), (:ice, 1)] {
     progress.select_kind(kind)
-    expect progress.selected == :tool(at)
+    expect progress.current.selected == :tool(at)
   }
 }
 
@@ -43,7 +43,7 @@ test "undo gives the old hand back its life and its touches" {
   var progress = first_level()
   play(edit progress, :right)
   progress.select_hand()
-  expect progress.board.body.living == 1
+  expect progress.current.board.body.living == 1
   progress.undo()
   expect progress == first_level()
 }
@@ -57,8 +57,8 @@ test "any moves can be undone, back to the start" (level: u8, pushes: List<(Bool
     progress.push(direction)
   }
 
-  while not progress.turns.is_empty() { progress.undo() }
-  expect progress.board == start and progress.sliding is none
+  while not progress.current.turns.is_empty() { progress.undo() }
+  expect progress.current.board == start and progress.sliding is none
 }
 
 test "a restart is undone exactly after a slide that ended on a touch" {
@@ -66,7 +66,7 @@ test "a restart is undone exactly after a slide that ended on a touch" {
   progress.select_hand()
   for direction in [Direction.up, :right, :left] { play(edit progress, direction) }
 
-  expect progress.heirs == [1]
+  expect progress.current.heirs == [1]
   before = progress
   progress.restart()
   progress.undo()
@@ -86,7 +86,7 @@ test "a win of my own beats a shorter one that was helped, whichever comes first
     progress.restart()
     if is_helped { progress.note_help() }
     progress.win(if is_helped { [:down] } else { [:up, :down] })
-    expect progress.board.has_rung and progress.best_win is not none
+    expect progress.current.board.has_rung and progress.best_win is not none
   }
 
   expect progress.best_win == Win { is_helped: false, moves: 3 }
@@ -97,7 +97,7 @@ test "help outlasts an undone move, but not a restart, even with no moves" {
   play(edit progress, :right)
   progress.note_help()
   progress.undo()
-  expect progress.is_helped
+  expect progress.current.is_helped
   progress.restart()
   expect progress == first_level()
 }
@@ -115,7 +115,7 @@ test "undo takes back every move and every restart, in order" (level: u8, action
       :restart => progress.restart()
     }
 
-    if progress.turns.size != before.turns.size { before_steps.push(before) }
+    if progress.current.turns.size != before.current.turns.size { before_steps.push(before) }
   }
 
   best_win = progress.best_win

@@ -101,7 +101,7 @@ fn check_quitting(seed: u64) -> Text? {
       expect player.session.has_quit() == game.has_quit
       if game.has_quit { return typed.last_bytes(2) }
       expect screen.contains(asks_to_quit) == game.is_asking
-      expect shows_every_touch(screen, player.app.progress().board)
+      expect shows_every_touch(screen, player.app.board())
     }
   }
 

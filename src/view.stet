@@ -2,7 +2,7 @@
 import extra/term_ui as ui
 import extra/tui { Run, Style }
 import ./app { App, Detail, Standing }
-import ./progress { Progress }
+import ./progress { Progress, Try }
 import ./board { Board, Piece }
 import ./body { Body, touches_to_match }
 import ./clue { Clue, Undos, Way }
@@ -86,7 +86,7 @@ fn centered(content: fn()) {
 
 // The touches come first, so that they're the last thing to be cut off.
 fn cramped_screen(app: App) {
-  touch_lines(app.progress().board.body)
+  touch_lines(app.board().body)
   ui.column(height: :fill, () => if app.notice is some(:quit_question) {
     ui.text(quit_question, style: warning)
   } else {
@@ -107,8 +107,8 @@ fn game_screen(app: App) {
     }
 
     ui.column(width: :fill, () => {
-      ui.panel("Last touches", height: :fit, () => touch_lines(app.progress().board.body))
-      legend(app.progress())
+      ui.panel("Last touches", height: :fit, () => touch_lines(app.board().body))
+      legend(app.current_try())
     })
   })
 
@@ -132,7 +132,7 @@ fn header(app: App) {
     ui.label("{app.level_index + 1}. {app.level().title}", style: bold)
     ui.spacer()
     ui.styled_text(List.filled_by(levels.all.size, index => level_mark(app, index)), wraps: false)
-    ui.label("   Moves {app.progress().turns.size}  Par {app.level().par()}")
+    ui.label("   Moves {app.current_try().turns.size}  Par {app.level().par()}")
   })
 }
 
@@ -149,8 +149,9 @@ fn level_mark(app: App, index: Size) -> Run {
 }
 
 fn draw_board(edit frame: tui.Frame, progress: Progress) {
-  is_waiting = progress.sliding is none and not progress.board.has_rung
-  picture = scene.picture(progress.board, if is_waiting { progress.selected } else { none })
+  is_waiting = progress.sliding is none and not progress.current.board.has_rung
+  picture =
+    scene.picture(progress.current.board, if is_waiting { progress.current.selected } else { none })
   frame.put_frame(
     max(frame.columns - picture.columns, 0) / 2,
     max(frame.rows - picture.rows + 1, 0) / 2,
@@ -189,18 +190,18 @@ table tile_meaning(tile: Tile) -> Str? {
 }
 
 // Lists the pieces, with a mark by the one that's held, and then what else is in this room.
-fn legend(progress: Progress) {
-  legend_line(Run { text: "H ", style: bold }, "your hand", progress.selected is :hand)
-  for at, tool in progress.board.tools {
+fn legend(current: Try) {
+  legend_line(Run { text: "H ", style: bold }, "your hand", current.selected is :hand)
+  for at, tool in current.board.tools {
     glyph = Run { text: scene.tool_glyph(tool.kind), style: scene.tool_style(tool.kind) }
-    legend_line(glyph, piece_name(progress.board, :tool(at)), progress.selected == :tool(at))
+    legend_line(glyph, piece_name(current.board, :tool(at)), current.selected == :tool(at))
   }
 
   ui.label("")
   for tile in Tile.all {
     meaning = tile_meaning(tile) else continue
-    if progress.board.room.rows.any(row => row.has(tile)) {
-      legend_line(scene.tile_look(tile, progress.board.gates_are_open()), meaning, false)
+    if current.board.room.rows.any(row => row.has(tile)) {
+      legend_line(scene.tile_look(tile, current.board.gates_are_open()), meaning, false)
     }
   }
 }
@@ -213,7 +214,7 @@ fn legend_line(glyph: Run, meaning: Str, is_held: Bool) {
 fn status(app: App) -> Run {
   if app.notice is some(:quit_question) { return Run { text: quit_question, style: warning } }
 
-  board = app.progress().board
+  board = app.board()
   if board.has_rung {
     return Run { text: victory_news(app), style: Style { ..bold, color: :yellow } }
   }
@@ -231,18 +232,18 @@ fn status(app: App) -> Run {
     return Run { text, style: warning }
   }
 
-  Run { text: handover_news(app.progress()), style: Style { ..bold, color: :green } }
+  Run { text: handover_news(app.current_try()), style: Style { ..bold, color: :green } }
 }
 
 // A move that's being drawn isn't noted until the next pass, but it already counts as help.
 fn help_news(app: App) -> Str {
-  is_helped = app.progress().is_helped or has_move_to_show(app)
+  is_helped = app.current_try().is_helped or has_move_to_show(app)
   if is_helped { "A clue helped this try. R begins a fresh one." } else { "" }
 }
 
 fn victory_news(app: App) -> Text {
-  moves = app.progress().turns.size
-  remark = if app.progress().is_helped {
+  moves = app.current_try().turns.size
+  remark = if app.current_try().is_helped {
     ", with a clue"
   } else if moves <= app.level().par() {
     ", which is par"
@@ -294,10 +295,10 @@ fn piece_name(board: Board, piece: Piece) -> Text {
   "{kind.name} {board.tools[..=at].count(tool => tool.kind == kind)}"
 }
 
-fn handover_news(progress: Progress) -> Text {
-  turn = progress.turns.last() else return ""
+fn handover_news(current: Try) -> Text {
+  turn = current.turns.last() else return ""
   was = hand_names[turn.before.body.living]
-  match progress.heirs.map(hand => hand_names[hand]) {
+  match current.heirs.map(hand => hand_names[hand]) {
     [] => ""
     [heir] => "{heir} tingles, and is yours. {was} goes limp."
     heirs => "You pass from {was} to {heirs.join(" to ")}."

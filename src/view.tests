@@ -58,7 +58,7 @@ test "all four hands' touches fit in a window of 20 by 5" {
   var player = Player.new(12)
   _ = player.press(winning_keys(levels.all[11]).first_bytes(each(0, 10, 20, 30)))
   player.session.resize((20, 5))
-  expect shows_every_touch(player.look(), player.app.progress().board)
+  expect shows_every_touch(player.look(), player.app.board())
 }
 
 test "every hand's touches are in view at every moment of every solution" {
@@ -68,7 +68,7 @@ test "every hand's touches are in view at every moment of every solution" {
     player.session.send_keys("{key}")
     loop {
       screen = player.wait(25ms)
-      expect shows_every_touch(screen, player.app.progress().board)
+      expect shows_every_touch(screen, player.app.board())
       expect screen.count("YOU") == 2  // once on the board, and once by the touches
       expect shows_board(screen, player.app.progress())
       if player.app.progress().sliding is none { break }
@@ -88,7 +88,7 @@ test "every hand's touches are in view after any keys, in any window" (
     player.session.resize(sizes[choice % sizes.size])
     player.session.send_keys("{choosable[choice % choosable.size]}")
     screen = player.wait(50ms)
-    expect shows_every_touch(screen, player.app.progress().board)
+    expect shows_every_touch(screen, player.app.board())
   }
 }
 
@@ -121,7 +121,7 @@ test "the status line names each owner so far, at every cell and after every und
   var lines = List<Text>()
   for direction in sweeps {
     lines.push(status_line(player.look()))
-    var model = Model.of(player.app.progress().board)
+    var model = Model.of(player.app.board())
     move = Move { piece: :tool(0), direction }
     owners = model.owner_at_each_cell(move)
     player.app.progress().push(direction)
