@@ -20,7 +20,8 @@ pub type Notice = clue(Detail) | rules | quit_question
 
 pub type Detail = nudge | move
 
-pub type Standing = unsolved | solved_with_clue | solved | solved_in_par
+// What a level's best win has earned, from the least to the most.
+pub type Mark = with_clue | over_par | in_par
 
 // Every level's board, touches, held piece, history and best win are the same.
 pub spec fn is_same_game(before: App, after: App) -> Bool {
@@ -51,28 +52,28 @@ pub fn App.move_by_levels(edit self, count: Int) {
   @level_index = (@level_index + count).floor_mod(levels.all.size)
 }
 
-// Goes on from a bell that has rung to the next level that's never been won, if there is one.
+// Goes on from a bell that has rung to the next level that has no mark, if there is one.
 pub fn App.carry_on(edit self) {
   if not @board().has_rung or @is_finished() { return }
-  while @progress().best_win is not none { @move_by_levels(1) }
+  while @progress().has_mark() { @move_by_levels(1) }
 }
 
-pub fn App.is_finished(self) -> Bool { @by_level.all(progress => progress.best_win is not none) }
+pub fn App.is_finished(self) -> Bool { @by_level.all(progress => progress.has_mark()) }
 
 pub fn App.has_something_to_lose(self) -> Bool {
   claim result != is_untouched(self)
 
-  @by_level.any(progress => progress.best_win is not none or progress.can_undo())
+  @by_level.any(progress => progress.has_mark() or progress.can_undo())
 }
 
 // Goes by the level's best win, whatever is on its board now.
-pub fn App.standing(self, index: Size) -> Standing {
+pub fn App.mark(self, index: Size) -> Mark? {
   // Only a win of the player's own earns more than the least mark, and it always does.
-  claim (result is :solved | :solved_in_par)
+  claim (result is some(:over_par | :in_par))
     == (@by_level[index].best_win is some(best) and not best.is_helped)
-  claim (result is :unsolved) == (@by_level[index].best_win is none)
+  claim (result is none) == (@by_level[index].best_win is none)
 
-  win = @by_level[index].best_win else return :unsolved
-  if win.is_helped { return :solved_with_clue }
-  if win.moves <= levels.all[index].par() { :solved_in_par } else { :solved }
+  win = try @by_level[index].best_win
+  if win.is_helped { return :with_clue }
+  if win.moves <= levels.all[index].par() { :in_par } else { :over_par }
 }

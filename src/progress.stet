@@ -126,6 +126,9 @@ pub fn Progress.new(take board: Board) -> Progress {
   Progress { current: Try { board } }
 }
 
+// Any win earns its level a mark. `App.mark` says which.
+pub fn Progress.has_mark(self) -> Bool { @best_win is not none }
+
 // Records that a clue has shown a move in this try.
 pub fn Progress.note_help(edit self) {
   claim self == Progress { ..old self, current: Try { ..old @current, is_helped: true } }

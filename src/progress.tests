@@ -86,7 +86,7 @@ test "a win of my own beats a shorter one that was helped, whichever comes first
     progress.restart()
     if is_helped { progress.note_help() }
     progress.win(if is_helped { [:down] } else { [:up, :down] })
-    expect progress.current.board.has_rung and progress.best_win is not none
+    expect progress.current.board.has_rung and progress.has_mark()
   }
 
   expect progress.best_win == Win { is_helped: false, moves: 3 }

@@ -1,7 +1,7 @@
 // What the screen shows.
 import extra/term_ui as ui
 import extra/tui { Run, Style }
-import ./app { App, Detail, Standing }
+import ./app { App, Detail, Mark }
 import ./progress { Progress, Try }
 import ./board { Board, Piece }
 import ./body { Body, touches_to_match }
@@ -136,16 +136,16 @@ fn header(app: App) {
   })
 }
 
-table standing_mark(standing: Standing) -> Str {
-  :unsolved         => "·"
-  :solved_with_clue => "c"
-  :solved           => "+"
-  :solved_in_par    => "*"
+table mark_symbol(mark: Mark?) -> Str {
+  none             => "·"
+  some(:with_clue) => "c"
+  some(:over_par)  => "+"
+  some(:in_par)    => "*"
 }
 
 fn level_mark(app: App, index: Size) -> Run {
   style = Style { color: :yellow, reverse: index == app.level_index }
-  Run { text: standing_mark(app.standing(index)), style }
+  Run { text: mark_symbol(app.mark(index)), style }
 }
 
 fn draw_board(edit frame: tui.Frame, progress: Progress) {
