@@ -8,6 +8,14 @@ import ./room { Cell, Direction, Room, Tile }
 
 pub const hand_names: List<Text> = ["Ada", "Leo", "Max", "Zoe"]
 
+// Tools of one kind are numbered, in the legend as in a clue.
+pub fn piece_name(board: Board, piece: Piece) -> Text {
+  :tool(at) = piece else return "your hand"
+  kind = board.tools[at].kind
+  if board.tools.count(tool => tool.kind == kind) == 1 { return "the {kind.name}" }
+  "{kind.name} {board.tools[..=at].count(tool => tool.kind == kind)}"
+}
+
 const floor_color: Color = :numbered(234)
 const ink_color: Color = :numbered(16)
 const skin_color: Color = :numbered(216)

@@ -1,16 +1,14 @@
-// What the screen shows.
+// Lays out the screen.
 import extra/term_ui as ui
 import extra/tui { Run, Style }
-import ./app { App, Detail, Mark }
+import ./app { App, Mark }
 import ./progress { Progress, Try }
-import ./board { Board, Piece }
 import ./body { Body, touches_to_match }
-import ./clue { Clue, Undos, Way }
 import ./keys
 import ./levels
 import ./room { Tile }
-import ./scene { hand_names }
-import ./thinker { Thinker }
+import ./scene { hand_names, piece_name }
+import ./status
 
 const screen_columns = 80
 const screen_rows = 24
@@ -37,11 +35,8 @@ const rules = """
   any hand lies on a plate. Press a key to go back.
   """
 
-const quit_question = "Quit? Y quits, and loses your marks and moves. Any other key goes back."
-
 const bold = Style { bold: true }
 const dim = Style { dim: true }
-const warning = Style { bold: true, color: :red }
 
 // This runs again after every key or timer, so change the state only inside a handler.
 pub fn show(edit app: App) {
@@ -58,7 +53,7 @@ pub fn show(edit app: App) {
     has_room = columns >= screen_columns and rows >= screen_rows
     keys.handle(edit app, has_room)
     if has_room { centered(() => game_screen(app)) } else { cramped_screen(app) }
-    app.move_drawn_at = if has_room and has_move_to_show(app) { ui.elapsed() } else { none }
+    app.move_drawn_at = if has_room and status.has_move_to_show(app) { ui.elapsed() } else { none }
   })
 }
 
@@ -67,10 +62,6 @@ pub fn show(edit app: App) {
 // since noting it twice changes nothing.
 fn note_move_seen(edit app: App) {
   if app.move_drawn_at is some(drawn_at) and drawn_at < ui.elapsed() { app.progress().note_help() }
-}
-
-fn has_move_to_show(app: App) -> Bool {
-  app.notice is some(:clue(:move)) and Thinker.answer() is some(:way(_))
 }
 
 fn centered(content: fn()) {
@@ -88,7 +79,7 @@ fn centered(content: fn()) {
 fn cramped_screen(app: App) {
   touch_lines(app.board().body)
   ui.column(height: :fill, () => if app.notice is some(:quit_question) {
-    ui.text(quit_question, style: warning)
+    ui.text(status.quit_question, style: status.warning)
   } else {
     ui.text("Make the window {screen_columns} by {screen_rows} to play, or press Q to quit.")
   })
@@ -112,8 +103,8 @@ fn game_screen(app: App) {
     })
   })
 
-  ui.styled_text([status(app)], wraps: false)
-  ui.label(help_news(app), style: Style { color: :cyan })
+  ui.styled_text([status.line(app)], wraps: false)
+  ui.label(status.help_news(app), style: Style { color: :cyan })
   ui.column(height: :fill, () => ui.text(app.level().lesson))
   ui.label("")
   key_line([("←↑↓→", "slide"), ("Tab", "next piece"), ("H B F I", "pick a piece"), ("?", "rules")])
@@ -209,100 +200,6 @@ fn legend(current: Try) {
 fn legend_line(glyph: Run, meaning: Str, is_held: Bool) {
   mark = Run { text: if is_held { "> " } else { "  " }, style: bold }
   ui.styled_text([mark, glyph, Run { text: " {meaning}", style: Style { bold: is_held } }])
-}
-
-fn status(app: App) -> Run {
-  if app.notice is some(:quit_question) { return Run { text: quit_question, style: warning } }
-
-  board = app.board()
-  if board.has_rung {
-    return Run { text: victory_news(app), style: Style { ..bold, color: :yellow } }
-  }
-
-  if app.notice is some(:clue(detail)) {
-    return Run {
-      text: clue_text(Thinker.answer(), detail, board),
-      style: Style { ..bold, color: :cyan },
-    }
-  }
-
-  tied = board.body.matching_hands().map(hand => hand_names[hand])
-  if tied.size > 1 {
-    text = "{tied.join(" and ")} feel just what you do, so you can't tell which is yours."
-    return Run { text, style: warning }
-  }
-
-  Run { text: handover_news(app.current_try()), style: Style { ..bold, color: :green } }
-}
-
-// A move that's being drawn isn't noted until the next pass, but it already counts as help.
-fn help_news(app: App) -> Str {
-  is_helped = app.current_try().is_helped or has_move_to_show(app)
-  if is_helped { "A clue helped this try. R begins a fresh one." } else { "" }
-}
-
-fn victory_news(app: App) -> Text {
-  moves = app.current_try().turns.size
-  remark = if app.current_try().is_helped {
-    ", with a clue"
-  } else if moves <= app.level().par() {
-    ", which is par"
-  } else {
-    ""
-  }
-
-  next = if app.is_finished() {
-    "Every bell has rung. Give yourself a hand!"
-  } else {
-    "Press Enter to go on."
-  }
-
-  "Ding! {moves_text(moves)}{remark}. {next}"
-}
-
-fn clue_text(clue: Clue?, detail: Detail, board: Board) -> Text {
-  found = clue else return "Thinking…"
-  match found {
-    :way(way) if detail is :nudge => "Clue: {nudge_text(way)}. C again for a move."
-    :way(Way { first_move, .. }) =>
-      "Clue: slide {piece_name(board, first_move.piece)} {first_move.direction.name}."
-    :no_way(undos) => "Clue: there's no way to the bell from here. {undo_advice(undos)}"
-    :cant_tell(count) =>
-      "Clue: I can't tell if there's a way from here. {undo_advice(:at_most(count))}"
-  }
-}
-
-fn undo_advice(undos: Undos) -> Text {
-  match undos {
-    :fewest(count) => "Undo {moves_text(count)}."
-    :at_most(count) => "Undo at most {moves_text(count)}."
-  }
-}
-
-fn nudge_text(way: Way) -> Text {
-  distance = "{moves_text(way.moves)} to the bell"
-  hand = way.next_hand else return "{distance}, with no change of hands"
-  "{distance}, and {hand_names[hand]} is your next hand"
-}
-
-fn moves_text(count: Size) -> Text { count.with_noun("move", "moves") }
-
-// Tools of one kind are numbered, in the legend as in a clue.
-fn piece_name(board: Board, piece: Piece) -> Text {
-  :tool(at) = piece else return "your hand"
-  kind = board.tools[at].kind
-  if board.tools.count(tool => tool.kind == kind) == 1 { return "the {kind.name}" }
-  "{kind.name} {board.tools[..=at].count(tool => tool.kind == kind)}"
-}
-
-fn handover_news(current: Try) -> Text {
-  turn = current.turns.last() else return ""
-  was = hand_names[turn.before.body.living]
-  match current.heirs.map(hand => hand_names[hand]) {
-    [] => ""
-    [heir] => "{heir} tingles, and is yours. {was} goes limp."
-    heirs => "You pass from {was} to {heirs.join(" to ")}."
-  }
 }
 
 fn key_line(keys_and_uses: [(Str, Str)]) {
