@@ -1,4 +1,4 @@
-// The whole game's state. This module knows nothing about the screen.
+// The whole game's state. This module knows nothing about how or when it's drawn.
 import ./progress { Progress, Try }
 import ./board { Board }
 import ./key_code { KeyCode }
@@ -10,8 +10,6 @@ pub type App {
   pub readonly level_index: Size,
   pub notice: Notice? = none,
   pub key_code: KeyCode = :not_begun,
-  // When the view last ran, if it drew a clue's move then.
-  pub move_drawn_at: Duration? = none,
 }
 
 // What the last key put on the screen, which stays until the next. A clue begins as a nudge, and

@@ -8,6 +8,7 @@ import tasks
 import terminal
 import extra/term_ui as ui
 import ./app { App }
+import ./help { Watch }
 import ./keys
 import ./levels
 import ./thinker { Thinker, Thoughts }
@@ -28,17 +29,20 @@ type LevelNumber = Int where 1 <= it <= levels.all.size, "there's no such level"
 // How long the program has to finish after a signal such as SIGTERM.
 const time_to_stop = 5s
 
-fn run_view(edit app: App) -> ui.Ending {
+// All that the view keeps from one pass to the next.
+type ViewState { app: App, watch: Watch = Watch.new() }
+
+fn run_view(edit state: ViewState) -> ui.Ending {
   options = ui.Options { uses_mouse: false, redraw_on: thinker.answered }
-  ui.run(edit app, options, (edit draft, edit provider) => with ui.View = edit provider {
-    view.show(edit draft)
+  ui.run(edit state, options, (edit draft, edit provider) => with ui.View = edit provider {
+    view.show(edit draft.app, edit draft.watch)
   })
 }
 
 // Takes over the terminal, runs the view until it ends, and then puts the terminal back.
-fn run_on_screen(edit app: App) -> ui.Ending {
+fn run_on_screen(edit state: ViewState) -> ui.Ending {
   (ending, received) = terminal.full_screen(time_to_stop, screen => with ScreenIo = screen.io() {
-    with Thinker = Thoughts.new() { tasks.cancel_when(() => run_view(edit app), thinker.run) }
+    with Thinker = Thoughts.new() { tasks.cancel_when(() => run_view(edit state), thinker.run) }
   })
 
   // If a signal stopped the program, it exits by that signal once main has returned.
@@ -48,8 +52,8 @@ fn run_on_screen(edit app: App) -> ui.Ending {
 
 fn main() -> u8 {
   options = cli.read<Options>("whose-hand") catch e { return cli.report(e) }
-  var app = App.new(options.level - 1)
-  ending = run_on_screen(edit app) catch e {
+  var state = ViewState { app: App.new(options.level - 1) }
+  ending = run_on_screen(edit state) catch e {
     return io.report(1, "whose-hand: can't use the terminal: {e}")
   }
 

@@ -6,6 +6,7 @@ import ./progress { Progress }
 import ./board { Board, Piece }
 import ./body { Touch }
 import ./clue { Clue }
+import ./help { Watch }
 import ./levels { Level }
 import ./model { Model }
 import ./room { Direction }
@@ -13,16 +14,19 @@ import ./scene { hand_names }
 import ./thinker { Thinker }
 import ./view { show }
 
-pub data Player { app: App, session: ui.Session }
+pub data Player { app: App, watch: Watch = Watch.new(), session: ui.Session }
 
 pub fn Player.new(level_number: Size) -> Player {
   Player { app: App.new(level_number - 1), session: ui.Session.new((80, 24)) }
 }
 
-// As on a terminal, some time goes by between a frame and whatever comes next.
+// As on a terminal, some time goes by between a frame and whatever comes next. help.stet needs
+// that.
 pub fn Player.look(edit self) -> Text {
   edit app = @app
-  frame = @session.render((edit provider) => with ui.View = edit provider { show(edit app) })
+  edit watch = @watch
+  frame =
+    @session.render((edit provider) => with ui.View = edit provider { show(edit app, edit watch) })
   @session.advance(1us)
   frame.text()
 }

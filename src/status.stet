@@ -1,8 +1,8 @@
 // The wording of the status line, and of the line under it that says that a try is helped.
 import extra/tui { Run, Style }
-import ./app { App, Detail }
-import ./board { Board }
-import ./clue { Clue, Undos, Way }
+import ./app { App }
+import ./clue { Undos, Way }
+import ./help
 import ./progress { Try }
 import ./scene { hand_names, piece_name }
 import ./thinker { Thinker }
@@ -20,11 +20,8 @@ pub fn line(app: App) -> Run {
     return Run { text: victory_news(app), style: Style { bold: true, color: :yellow } }
   }
 
-  if app.notice is some(:clue(detail)) {
-    return Run {
-      text: clue_text(Thinker.answer(), detail, board),
-      style: Style { bold: true, color: :cyan },
-    }
+  if app.notice is some(:clue(_)) {
+    return Run { text: clue_text(app), style: Style { bold: true, color: :cyan } }
   }
 
   tied = board.body.matching_hands().map(hand => hand_names[hand])
@@ -36,15 +33,13 @@ pub fn line(app: App) -> Run {
   Run { text: handover_news(app.current_try()), style: Style { bold: true, color: :green } }
 }
 
-// A move that's being drawn isn't noted until the next pass, but it already counts as help.
 pub fn help_news(app: App) -> Str {
-  is_helped = app.current_try().is_helped or has_move_to_show(app)
-  if is_helped { "A clue helped this try. R begins a fresh one." } else { "" }
+  if help.is_helped(app) { "A clue helped this try. R begins a fresh one." } else { "" }
 }
 
 fn victory_news(app: App) -> Text {
   moves = app.current_try().turns.size
-  remark = if app.current_try().is_helped {
+  remark = if help.is_helped(app) {
     ", with a clue"
   } else if moves <= app.level().par() {
     ", which is par"
@@ -61,12 +56,14 @@ fn victory_news(app: App) -> Text {
   "Ding! {moves_text(moves)}{remark}. {next}"
 }
 
-fn clue_text(clue: Clue?, detail: Detail, board: Board) -> Text {
-  found = clue else return "Thinking…"
+fn clue_text(app: App) -> Text {
+  if help.move_to_show(app) is some(move) {
+    return "Clue: slide {piece_name(app.board(), move.piece)} {move.direction.name}."
+  }
+
+  found = Thinker.answer() else return "Thinking…"
   match found {
-    :way(way) if detail is :nudge => "Clue: {nudge_text(way)}. C again for a move."
-    :way(Way { first_move, .. }) =>
-      "Clue: slide {piece_name(board, first_move.piece)} {first_move.direction.name}."
+    :way(way) => "Clue: {nudge_text(way)}. C again for a move."
     :no_way(undos) => "Clue: there's no way to the bell from here. {undo_advice(undos)}"
     :cant_tell(count) =>
       "Clue: I can't tell if there's a way from here. {undo_advice(:at_most(count))}"
@@ -96,8 +93,4 @@ fn handover_news(current: Try) -> Text {
     [heir] => "{heir} tingles, and is yours. {was} goes limp."
     heirs => "You pass from {was} to {heirs.join(" to ")}."
   }
-}
-
-pub fn has_move_to_show(app: App) -> Bool {
-  app.notice is some(:clue(:move)) and Thinker.answer() is some(:way(_))
 }

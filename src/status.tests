@@ -1,7 +1,7 @@
 // What the status line says of ties and handovers. Its other news is tested with its subject, in
 // asking.tests, help.tests, marks.tests and quitting.tests.
 import random
-import ./board { Move }
+import ./board { Board, Move }
 import ./model { Model }
 import ./plan
 import ./player { Player, is_right_status, screen_after, slide_key, status_line }

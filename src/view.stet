@@ -4,6 +4,7 @@ import extra/tui { Run, Style }
 import ./app { App, Mark }
 import ./progress { Progress, Try }
 import ./body { Body, touches_to_match }
+import ./help { Watch }
 import ./keys
 import ./levels
 import ./room { Tile }
@@ -38,11 +39,9 @@ const rules = """
 const bold = Style { bold: true }
 const dim = Style { dim: true }
 
-// This runs again after every key or timer, so change the state only inside a handler.
-pub fn show(edit app: App) {
-  // This comes before the keys, which may leave the try that the move was shown in.
-  note_move_seen(edit app)
-
+// This runs again after every key or timer, so change the state only inside a handler. The watch is
+// the one exception, and help.stet says why.
+pub fn show(edit app: App, edit watch: Watch) {
   // The timer is named after its pace, so that a new pace takes effect at once.
   pace = if app.progress().has_just_felt { touch_time } else { step_time }
   if app.progress().sliding is not none and ui.every("slide {pace}", pace) {
@@ -51,17 +50,9 @@ pub fn show(edit app: App) {
 
   ui.with_size((columns, rows) => {
     has_room = columns >= screen_columns and rows >= screen_rows
-    keys.handle(edit app, has_room)
+    watch.around_keys(edit app, has_room, (edit watched) => keys.handle(edit watched, has_room))
     if has_room { centered(() => game_screen(app)) } else { cramped_screen(app) }
-    app.move_drawn_at = if has_room and status.has_move_to_show(app) { ui.elapsed() } else { none }
   })
-}
-
-// Keys that arrive together are handled at one instant, and only its last pass reaches the screen.
-// So a move was seen just if time has gone by since the last pass drew it. That needs no handler,
-// since noting it twice changes nothing.
-fn note_move_seen(edit app: App) {
-  if app.move_drawn_at is some(drawn_at) and drawn_at < ui.elapsed() { app.progress().note_help() }
 }
 
 fn centered(content: fn()) {

@@ -109,7 +109,7 @@ fn quit_while_thinking(keys: Str, code: Int) {
   if Clock.monotonic() - started > reaction_time { panic("it was slow to quit") }
 }
 
-// The view tells what was seen by the clock, so this needs a real one. Each key comes as soon as
+// help.stet tells what was seen by the clock, so this needs a real one. Each key comes as soon as
 // the line before it has been read.
 fn count_only_moves_that_are_drawn() {
   var game = Game.start(1, patience)
