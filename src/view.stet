@@ -2,11 +2,11 @@
 import extra/term_ui as ui
 import extra/tui { Run, Style }
 import ./app { App, Mark }
-import ./progress { Progress, Try }
 import ./body { Body, touches_to_match }
 import ./help { Watch }
 import ./keys
 import ./levels
+import ./progress { Progress, Try }
 import ./room { Tile }
 import ./scene { hand_names, piece_name }
 import ./status
