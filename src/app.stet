@@ -1,8 +1,8 @@
 // The whole game's state. This module knows nothing about how or when it's drawn.
-import ./progress { Progress, Try }
 import ./board { Board }
 import ./key_code { KeyCode }
 import ./levels { Level }
+import ./progress { Progress, Try }
 
 // Each level has its own progress, which waits while the player looks at other levels.
 pub type App {

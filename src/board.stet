@@ -80,8 +80,6 @@ fn tool_fits(room: Room, hands: [Hand], tools: [Tool], at: Size, cell: Cell) -> 
   room.tile(cell).admits_tools and not hands.any(hand => hand.covers(cell))
 }
 
-pub fn Board.living_hand(self) -> Hand { @hands[@body.living] }
-
 // The gates are open while any hand lies on a plate, and they don't close on a piece in a gateway.
 pub fn Board.gates_are_open(self) -> Bool {
   claim result == (is_plate_pressed(self) or is_in_gateway(self))

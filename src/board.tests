@@ -11,6 +11,8 @@ fn slid(take board: Board, piece: Piece, directions: [Direction]) -> Board {
   board
 }
 
+fn Board.living_hand(self) -> Hand { @hands[@body.living] }
+
 // A hand and a brush, with `obstacle` six cells to the right of each.
 fn corridor(obstacle: Str) -> Board {
   rows = ["12345........", "aaaaa.....{obstacle}..", "aaaaa........", "....B.....{obstacle}.."]

@@ -1,8 +1,8 @@
 // Helps a player who is stuck, by thinking from the position on the board.
-import ./progress { Progress }
 import ./board { Board, Move }
 import ./levels { Level }
 import ./position { Position, pack, stands_for, unpack }
+import ./progress { Progress }
 import ./search { Search, is_first_of_fewest, is_lost }
 
 // How many different positions a clue tries before it gives up. README.md gives this number.

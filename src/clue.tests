@@ -1,8 +1,8 @@
 import random
 import ./atlas { Atlas, small_room }
-import ./progress { play }
 import ./model { Model }
 import ./plan
+import ./progress { play }
 
 fn make(edit progress: Progress, move: Move) {
   while progress.current.selected != move.piece { progress.select_next() }

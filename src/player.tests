@@ -2,13 +2,13 @@
 // screen. A file that uses this needs `with Thinker = Thoughts.new()`.
 import extra/term_ui as ui
 import ./app { App }
-import ./progress { Progress }
 import ./board { Board, Piece }
 import ./body { Touch }
 import ./clue { Clue }
 import ./help { Watch }
 import ./levels { Level }
 import ./model { Model }
+import ./progress { Progress }
 import ./room { Direction }
 import ./scene { hand_names }
 import ./thinker { Thinker }
