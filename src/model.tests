@@ -1,5 +1,6 @@
-// A plain model of the whole game, written from NOTES.md. It copies a starting position, and from
-// then on calls none of the game's code, so that a slip there can't be repeated here.
+// A plain model of the board, written from the rules in README.md and NOTES.md. It copies a
+// starting position, and from then on calls none of the game's code, so that a slip there can't be
+// repeated here.
 import ./board { Board, Move }
 import ./body { Touch }
 import ./pieces { Hand, Tool }
