@@ -19,7 +19,8 @@ None.
     par, and `+` if it isn't, so nudges are free. In a window large enough to play, the screen says
     that a try is helped just when a win in it would earn only `c`.
 11. A clue is never wrong. Its count of moves is the fewest, it says "no way" only when there's
-    none, and a count of undos without "at most" is the fewest that reach a position that can be won.
+    none, and a count of undos without "at most" is the fewest that reach a position that can be
+    won.
 12. Following the clues always wins. Each move that they give brings the count down by exactly one.
 13. Asking for a clue changes nothing in my game: not the board, touches, held piece, history or
     marks. Seeing its move only makes the try helped.
@@ -68,9 +69,9 @@ None.
 ### Keys
 - A key that's pressed during a slide finishes the slide first, so speed never changes the result.
 - A clue, the rules page and Q's question each stay until the next key. At the rules page that key
-  does nothing else, even if it's Q, and at the question only Y does. At a clue it goes on to do its
-  job, within a fifth of a second even during the thinking, and that clue never comes back. There
-  are three exceptions:
+  does nothing else, even if it's Q. At the question Y quits, and any other key does nothing else.
+  At a clue the key goes on to do its job, within a fifth of a second even during the thinking, and
+  that clue never comes back. There are three exceptions:
   - C keeps a clue, and gives its move if it has one. That counts during the thinking too.
   - A key that the terminal library can't name, such as the keypad's middle one, takes the question
     away, and otherwise does nothing.
